@@ -1,0 +1,75 @@
+// Works out when each reader's turn comes, from a waiting list and today's date.
+import time { Date }
+import ./schedule { Loan, Supply, lend }
+import ./waitlist { Format, Holding, LoanDays, Terms, Waitlist, max_readers }
+
+// An outlook assumes that every loan comes back equally early or late.
+pub table Outlook | label: Str | lean: Int {
+  early           | "Early"    | -1
+  typical         | "Typical"  | 0
+  late            | "Late"     | 1
+}
+
+// Nobody needs more new copies than there are readers, counting one who joins today.
+pub type Extra = Int where 0 <= it <= max_readers + 1
+
+// Changes to try. The empty plan leaves things as they are.
+pub data Plan {
+  print_copies: Extra = 0,
+  licenses: Extra = 0,
+  // This only affects loans that haven't begun.
+  days_cut: Size = 0,
+}
+
+// All that an estimate depends on, apart from the plan and the reader's place.
+pub data Situation { list: Waitlist, today: Date, outlook: Outlook }
+
+// How many days after its due date a copy comes back. That's negative if it's early.
+pub fn slip(terms: Terms, outlook: Outlook, format: Format) -> Int {
+  // An electronic copy returns itself on its due date.
+  claim format is :print or result <= 0
+
+  days = terms.lateness + outlook.lean * terms.spread
+  if format is :print { days } else { min(days, 0) }
+}
+
+pub fn pickup_days(terms: Terms, format: Format) -> Int {
+  if format is :print { terms.pickup_days } else { 0 }
+}
+
+pub fn loan_days(terms: Terms, plan: Plan) -> LoanDays { max(terms.loan_days - plan.days_cut, 1) }
+
+pub fn days_until(today: Date, date: Date) -> Int { date.day_number() - today.day_number() }
+
+// The day on which a copy comes back from the loan that it's on now. One that's overdue counts as
+// due today, since the days that it has been late already don't bring it back any sooner.
+fn Situation.return_day(self, holding: Holding) -> Int {
+  due = holding.due else return 0
+  max(max(days_until(@today, due), 0) + slip(@list.terms, @outlook, holding.format), 0)
+}
+
+fn Situation.supply(self, plan: Plan, format: Format, free_on: Int) -> Supply {
+  terms = @list.terms
+  days_kept = max(loan_days(terms, plan) + slip(terms, @outlook, format), 1)
+  loans_left: Size? = if format is :electronic(left) { left } else { none }
+  Supply { free_on, turnaround: pickup_days(terms, format) + days_kept, loans_left }
+}
+
+// The library's own copies come first, then the plan's print copies, and then its licenses.
+pub fn Situation.supplies(self, plan: Plan) -> List<Supply> {
+  offers = @list.offers
+  owned = @list.holdings.map(holding => @supply(plan, holding.format, @return_day(holding)))
+  print_copy = @supply(plan, :print, offers.delivery_days)
+  license = @supply(plan, :electronic(offers.license_loans), 0)
+  owned + List.filled(plan.print_copies, print_copy) + List.filled(plan.licenses, license)
+}
+
+// The loans of everyone in line, and then of one more reader who joins today.
+pub fn Situation.loans(self, plan: Plan) -> List<Loan> {
+  lend(@supplies(plan), @list.readers.size + 1)
+}
+
+// The days until a copy is ready for the reader at this place, or none if none ever will be.
+pub fn Situation.wait(self, plan: Plan, place: Size) -> Int? { @loans(plan).get(place)?.from }
+
+pub fn Situation.seen_as(self, outlook: Outlook) -> Situation { Situation { ..self, outlook } }

@@ -1,0 +1,52 @@
+// Everything that a librarian enters about one book. This is what the browser saves.
+import json { Json }
+import time { Date }
+
+// These two limits keep the page quick to draw.
+pub const max_readers = 500
+pub const max_copies = 100
+
+pub type LoanDays = Int where 1 <= it <= 365, "Enter a whole number of days from 1 to 365."
+pub type Days = Int where 0 <= it <= 365, "Enter a whole number of days from 0 to 365."
+pub type LoanCount = Int where 0 <= it <= 999, "Enter a whole number of loans from 0 to 999."
+
+// A reader's name may be blank.
+pub data Reader is Json { key id: Int, name: Text = "" }
+
+// An electronic copy's count leaves out the loan that it's on now.
+pub type Format is Json = print | electronic(loans_left: LoanCount)
+
+// A holding is one copy of the book. It has no due date while it's on the shelf.
+pub data Holding is Json { key id: Int, format: Format, due: Date? = none }
+
+// How this library lends, and how its readers behave.
+pub data Terms is Json {
+  loan_days: LoanDays = 21,
+  // How many days after its due date a print copy typically comes back.
+  lateness: Days = 3,
+  // How far the early and the late estimates stray from that, on every loan.
+  spread: Days = 4,
+  // How long a print copy waits on the hold shelf before its loan begins.
+  pickup_days: Days = 2,
+}
+
+pub type Price = Decimal(2)
+pub type Cost = Price where 0 <= it <= 100_000, "Enter a price from 0 to 100,000."
+pub type LicenseLoans = Int where 1 <= it <= 999, "Enter a whole number of loans from 1 to 999."
+
+// What the library could do about the wait, and at what price.
+pub data Offers is Json {
+  print_price: Cost = 28,
+  delivery_days: Days = 10,
+  license_price: Cost = 55,
+  license_loans: LicenseLoans = 26,
+  shortest_loan: LoanDays = 7,
+}
+
+pub data Waitlist is Json {
+  title: Text = "",
+  readers: List<Reader> = [],
+  holdings: List<Holding> = [],
+  terms: Terms = Terms {},
+  offers: Offers = Offers {},
+}
