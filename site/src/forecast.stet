@@ -1,6 +1,6 @@
 // Works out when each reader's turn comes, from a waiting list and today's date.
 import time { Date }
-import ./schedule { Loan, Supply, lend }
+import ./schedule { Loan, Supply, capacity, lend }
 import ./waitlist { Format, Holding, LoanDays, Terms, Waitlist, max_readers }
 
 // An outlook assumes that every loan comes back equally early or late.
@@ -43,7 +43,7 @@ pub fn days_until(today: Date, date: Date) -> Int { date.day_number() - today.da
 
 // The day on which a copy comes back from the loan that it's on now. One that's overdue counts as
 // due today, since the days that it has been late already don't bring it back any sooner.
-fn Situation.return_day(self, holding: Holding) -> Int {
+pub fn Situation.return_day(self, holding: Holding) -> Int {
   due = holding.due else return 0
   max(max(days_until(@today, due), 0) + slip(@list.terms, @outlook, holding.format), 0)
 }
@@ -70,6 +70,16 @@ pub fn Situation.loans(self, plan: Plan) -> List<Loan> {
 }
 
 // The days until a copy is ready for the reader at this place, or none if none ever will be.
-pub fn Situation.wait(self, plan: Plan, place: Size) -> Int? { @loans(plan).get(place)?.from }
+pub fn Situation.wait(self, plan: Plan, place: Size) -> Int? {
+  claim if place <= @list.readers.size {
+    every day: Int {
+      (result is some(days) and days <= day) == (place < capacity(@supplies(plan), day))
+    }
+  } else {
+    result is none
+  }
+
+  @loans(plan).get(place)?.from
+}
 
 pub fn Situation.seen_as(self, outlook: Outlook) -> Situation { Situation { ..self, outlook } }

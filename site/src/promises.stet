@@ -1,0 +1,80 @@
+// What the page promises about its estimates, proved for every waiting list, outlook and plan.
+// None of this runs.
+import ./forecast { Plan, Situation }
+import ./schedule { Supply, capacity, loans_by }
+import ./waitlist { Holding, Waitlist }
+
+part proofs/promises
+
+// A wait of none is a turn that never comes, which is later than any day.
+pub spec fn is_no_later(wait: Int?, other: Int?) -> Bool {
+  if other is some(limit) { wait is some(days) and days <= limit } else { true }
+}
+
+pub proof fn readers_are_served_in_order(now: Situation, plan: Plan, ahead: Size, behind: Size) {
+  require ahead <= behind
+  claim is_no_later(now.wait(plan, ahead), now.wait(plan, behind))
+}
+
+pub proof fn no_copy_is_lent_twice_at_once(now: Situation, plan: Plan) {
+  spec loans = now.loans(plan)
+  claim every i, a in loans {
+    a.from < a.to and every j, b in loans {
+      i == j or a.lane != b.lane or a.to <= b.from or b.to <= a.from
+    }
+  }
+
+  // Nor does anybody get a copy in the past, or before whoever has it now brings it back.
+  claim every loan in loans {
+    loan.from >= 0
+      and if now.list.holdings.get(loan.lane) is some(holding) {
+        loan.from >= now.return_day(holding)
+      }
+  }
+}
+
+pub proof fn no_license_is_overused(now: Situation, plan: Plan, lane: Size) {
+  spec times_lent = now.loans(plan).count(loan => loan.lane == lane)
+  claim if now.list.holdings.get(lane) is some(holding) and holding.format is :electronic(allowed) {
+    times_lent <= allowed
+  }
+
+  // The same goes for the licenses that a plan would buy.
+  claim if lane >= now.list.holdings.size + plan.print_copies {
+    times_lent <= now.list.offers.license_loans
+  }
+}
+
+// This covers any copy that a librarian adds to the list, however late it's due or nearly spent.
+pub proof fn adding_a_copy_delays_nobody(
+  before: Situation,
+  after: Situation,
+  added: Holding,
+  plan: Plan,
+  place: Size,
+) {
+  require after.list.holdings == before.list.holdings + [added]
+  require after
+    == Situation { ..before, list: Waitlist { ..before.list, holdings: after.list.holdings } }
+  claim is_no_later(after.wait(plan, place), before.wait(plan, place))
+
+  doing_no_worse(after, plan, before, plan, place)
+}
+
+// Buying more of either kind, or cutting loans further, never makes a turn later.
+pub proof fn doing_more_delays_nobody(now: Situation, less: Plan, more: Plan, place: Size) {
+  require less.print_copies <= more.print_copies and less.licenses <= more.licenses
+  require less.days_cut <= more.days_cut
+  claim is_no_later(now.wait(more, place), now.wait(less, place))
+
+  doing_no_worse(now, more, now, less, place)
+}
+
+// The early date is never after the typical one, nor the typical one after the late one.
+pub proof fn outlooks_are_in_order(hopeful: Situation, gloomy: Situation, plan: Plan, place: Size) {
+  require hopeful.list == gloomy.list and hopeful.today == gloomy.today
+  require Int(hopeful.outlook) <= Int(gloomy.outlook)
+  claim is_no_later(hopeful.wait(plan, place), gloomy.wait(plan, place))
+
+  doing_no_worse(hopeful, plan, gloomy, plan, place)
+}
