@@ -32,6 +32,16 @@ pub spec fn capacity(supplies: [Supply], day: Int) -> Int {
   supplies.sum(supply => loans_by(supply, day))
 }
 
+// Counts what `capacity` describes. It's much quicker than making the loans.
+pub fn count_served(supplies: [Supply], day: Int) -> Int {
+  claim result == capacity(supplies, day)
+
+  supplies.sum(supply => {
+    begun = if day < supply.free_on { 0 } else { (day - supply.free_on) / supply.turnaround + 1 }
+    min(begun, supply.loans_left else begun)
+  })
+}
+
 // Gives a loan to each reader in turn. The list is short if the copies expire before the queue
 // ends.
 pub fn lend(supplies: [Supply], readers: Size) -> List<Loan> {

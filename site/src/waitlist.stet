@@ -2,9 +2,8 @@
 import json { Json }
 import time { Date }
 
-// These two limits keep the page quick to draw.
+// This limit keeps the page quick to draw.
 pub const max_readers = 500
-pub const max_copies = 100
 
 pub type LoanDays = Int where 1 <= it <= 365, "Enter a whole number of days from 1 to 365."
 pub type Days = Int where 0 <= it <= 365, "Enter a whole number of days from 0 to 365."
@@ -49,4 +48,4 @@ pub data Waitlist is Json {
   holdings: List<Holding> = [],
   terms: Terms = Terms {},
   offers: Offers = Offers {},
-}
+} where @readers.size <= max_readers
