@@ -1,0 +1,62 @@
+// The card that answers the question, for any place in the queue.
+import ./desk
+import ./forecast { Outlook, Plan }
+import ./words
+
+pub view Answer() {
+  live name = words.name_at(desk.list.readers, desk.place)
+  live wait = desk.now.seen_as(:typical).wait(Plan {}, desk.place)
+
+  <section class="answer" aria-label="Estimate">
+    <div class="verdict">
+      <p class="eyebrow">
+        "{words.ordinal(desk.place)} in line"
+        if not desk.list.title.is_blank() { " for " <cite>{desk.list.title}</cite> }
+      </p>
+      if @wait is some(days) {
+        <h2>"{@name} can expect a turn " <em>{words.in_days(days)}</em>"."</h2>
+      } else if desk.list.holdings.is_empty() {
+        <h2>"There's no copy to wait for yet."</h2>
+      } else {
+        <h2>"{@name} won't get a turn: " <em>"the licenses run out first"</em>"."</h2>
+      }
+      <PlacePicker/>
+    </div>
+    <dl class="stamps">
+      for outlook in Outlook.all { <Stamp outlook={outlook}/> }
+    </dl>
+  </section>
+}
+
+view PlacePicker() {
+  live waiting = desk.list.readers.size
+
+  if @waiting > 0 {
+    <div class="picker">
+      <input
+        type="range"
+        aria-label="Place in line"
+        aria-valuetext="{words.ordinal(desk.place)}, {words.name_at(desk.list.readers, desk.place)}"
+        min="0"
+        max={@waiting}
+        value={desk.place}
+        on.input={desk.choose(value)}
+      />
+      <small>"Front of the line"</small>
+      <small>"Joining today"</small>
+    </div>
+  }
+}
+
+view Stamp(outlook: Outlook) {
+  <div class="stamp {outlook.name}">
+    <dt>{outlook.label}</dt>
+    if desk.now.seen_as(outlook).wait(Plan {}, desk.place) is some(days) {
+      <dd class="date">{words.date(desk.today, days)}</dd>
+      <dd class="wait">{words.in_days(days)}</dd>
+    } else {
+      <dd class="date">"No date"</dd>
+      <dd class="wait">"needs a copy"</dd>
+    }
+  </div>
+}

@@ -1,0 +1,21 @@
+// The list that a first visit opens with, so that there's something to try.
+import time { Date }
+import ./waitlist { Holding, Reader, Waitlist }
+
+const names: List<Text> = [
+  "Amara", "Ben", "Chloe", "Dev", "Elena", "Farid", "Grace",
+  "Hugo", "Ines", "Jun", "Kofi", "Lena", "Mateo", "Nadia",
+]
+
+pub fn example(today: Date) -> Waitlist {
+  Waitlist {
+    title: "The Left Hand of Darkness",
+    readers: List.filled_by(names.size, id => Reader { id, name: names[id] }),
+    holdings: [
+      Holding { id: 0, format: :print, due: today.plus_days(2) },
+      Holding { id: 1, format: :print, due: today.plus_days(9) },
+      Holding { id: 2, format: :print, due: today.plus_days(17) },
+      Holding { id: 3, format: :electronic(2), due: today.plus_days(7) },
+    ],
+  }
+}

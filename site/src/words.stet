@@ -1,0 +1,39 @@
+// How the page puts places, waits and dates into words.
+import locale
+import messages { DateStyle }
+import time { Date }
+import ./waitlist { Reader }
+
+// Place 0 is "1st".
+pub fn ordinal(place: Size) -> Text {
+  number = place + 1
+  if number % 100 is 11..=13 { return "{number}th" }
+  match number % 10 {
+    1 => "{number}st"
+    2 => "{number}nd"
+    3 => "{number}rd"
+    else => "{number}th"
+  }
+}
+
+expect [0, 1, 2, 3, 10, 12, 20, 111].map(place => ordinal(place)).join(" ")
+  == "1st 2nd 3rd 4th 11th 13th 21st 112th"
+
+pub fn name_at(readers: [Reader], place: Size) -> Text {
+  reader = readers.get(place) else return "A new reader"
+  if reader.name.is_blank() { "Reader {place + 1}" } else { reader.name }
+}
+
+pub fn days(count: Int) -> Text { count.with_noun("day", "days") }
+
+pub fn in_days(wait: Int) -> Text {
+  match wait {
+    0 => "today"
+    1 => "tomorrow"
+    else => "in {days(wait)}"
+  }
+}
+
+pub fn date(today: Date, day: Int, style: DateStyle = :medium) -> Text {
+  locale.date(today.plus_days(day) else return "after 9999", style)
+}
