@@ -10,9 +10,15 @@
   --slip-edge: light-dark(#e5d9b6, #433b2a);
   --stamp-red: light-dark(#b3302a, #ff9184);
   --stamp-blue: light-dark(#3b4a8c, #a9b6f5);
+  --panel: light-dark(#fff, #201f1c);
+  --print: light-dark(#1f6b58, #6fc7ad);
+  --print-wash: light-dark(#cfe8dd, #1f4a3e);
+  --license: light-dark(#5546a8, #b6a9fb);
+  --license-wash: light-dark(#e0dbf8, #3a3366);
 }
 
-body { background: var(--paper) }
+html, body { background: var(--paper) }
+h2, h3 { font-family: var(--font-heading) }
 
 .masthead, .workspace { max-width: 96rem; margin-inline: auto; padding-inline: 1.5rem }
 
@@ -22,4 +28,9 @@ body { background: var(--paper) }
 .masthead p { margin: 0; color: var(--muted-foreground) }
 
 .workspace { display: grid; gap: 1.25rem; padding-bottom: 3rem }
-.headline { container-type: inline-size }
+.headline, .details { container-type: inline-size }
+.details { display: grid; grid-template-columns: minmax(0, 1fr); gap: 1.25rem; align-content: start }
+
+.panel { padding: 1rem 1.25rem; border: 1px solid var(--border); border-radius: var(--radius); background: var(--panel) }
+.panel > header { display: flex; flex-wrap: wrap; gap: 0.5rem 1rem; align-items: center; justify-content: space-between; margin-bottom: 0.75rem }
+.panel h2 { margin: 0; font-size: 1.25rem }

@@ -1,5 +1,7 @@
 import icons { Icon }
+import widgets/tooltips
 import ./answer { Answer }
+import ./timeline { Timeline }
 
 view Page() {
   <header class="masthead">
@@ -8,5 +10,7 @@ view Page() {
   </header>
   <main class="workspace">
     <div class="headline"><Answer/></div>
+    <div class="details"><Timeline/></div>
   </main>
+  <tooltips.Tooltips/>
 }

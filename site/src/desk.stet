@@ -2,16 +2,18 @@
 import locale
 import time { Date }
 import ./example { example }
-import ./forecast { Situation }
+import ./forecast { Outlook, Plan, Situation }
 
 // A chosen reader stays chosen as the queue moves.
 type Choice = last_in_line | reader(id: Int) | newcomer
 
 pub var today = read_date()
 pub var list = example(read_date())
+pub var outlook = Outlook.typical
+pub var plan = Plan {}
 var choice = Choice.last_in_line
 
-pub live now = Situation { list: @list, today: @today, outlook: :typical }
+pub live now = Situation { list: @list, today: @today, outlook: @outlook }
 
 // The place after the last reader stands for someone who joins today.
 pub live place: Size = match @choice {
@@ -23,6 +25,8 @@ pub live place: Size = match @choice {
 pub fn choose(place: Size) {
   @choice = if @list.readers.get(place) is some(reader) { :reader(reader.id) } else { :newcomer }
 }
+
+pub fn set_outlook(chosen: Outlook) { @outlook = chosen }
 
 fn read_date() -> Date {
   locale.local_date(Clock.now()) else panic("the clock is out of range")

@@ -64,6 +64,13 @@ pub fn Situation.supplies(self, plan: Plan) -> List<Supply> {
   owned + List.filled(plan.print_copies, print_copy) + List.filled(plan.licenses, license)
 }
 
+// The format of each of those copies, in the same order.
+pub fn Situation.formats(self, plan: Plan) -> List<Format> {
+  @list.holdings.map(holding => holding.format)
+    + List.filled(plan.print_copies, Format.print)
+    + List.filled(plan.licenses, Format.electronic(@list.offers.license_loans))
+}
+
 // The loans of everyone in line, and then of one more reader who joins today.
 pub fn Situation.loans(self, plan: Plan) -> List<Loan> {
   lend(@supplies(plan), @list.readers.size + 1)

@@ -1,0 +1,139 @@
+// Lays out the chart of loans. Positions are in days from today, and the view scales them.
+import time { Date }
+import ./forecast { Outlook, Plan, Situation, days_until, pickup_days, slip }
+import ./waitlist { Format }
+
+// Each copy has a lane.
+pub data Lane {
+  name: Text,
+  format: Format,
+  // A new copy is one that the plan would buy.
+  is_new: Bool,
+  // Until this day it's with its present borrower, or else on order.
+  free_on: Int,
+  // The day on which a license ends its last loan, if the queue uses it up.
+  expires_on: Int?,
+}
+
+// A bar is one reader's loan. It begins on the hold shelf, and may end overdue.
+pub data Bar { place: Size, lane: Size, from: Int, to: Int, pickup_days: Int, late_days: Int }
+
+pub data Chart {
+  lanes: List<Lane>,
+  bars: List<Bar>,
+  // How many days it covers.
+  span: Int,
+  // The fewest pixels across at which each bar has room for its number.
+  least_width: Int,
+}
+
+pub data Tick { key day: Int, marks: Period }
+pub type Period = week | month | year
+
+const shortest_span = 28
+const bar_pixels = 52
+const tick_pixels = 64
+const narrowest = 480
+const widest = 30_000
+
+// Copies are numbered within their format, as in "Print 2" and "License 1".
+pub fn copy_names(formats: [Format]) -> List<Text> {
+  var printed = 0, licensed = 0, names = List<Text>()
+  for format in formats {
+    if format is :print { printed += 1 } else { licensed += 1 }
+    names.push(if format is :print { "Print {printed}" } else { "License {licensed}" })
+  }
+
+  names
+}
+
+// Draws the loans of the first `readers` places.
+pub fn lay_out(now: Situation, plan: Plan, readers: Size) -> Chart {
+  formats = now.formats(plan)
+  var bars = List<Bar>()
+  for place, loan in now.loans(plan) {
+    if place >= readers { break }
+    format = formats[loan.lane]
+    bars.push(Bar {
+      place,
+      lane: loan.lane,
+      from: loan.from,
+      to: loan.to,
+      pickup_days: pickup_days(now.list.terms, format),
+      late_days: max(slip(now.list.terms, now.outlook, format), 0),
+    })
+  }
+
+  lanes = lanes_for(now, plan, bars)
+  span = max(last_day(now, plan, readers), last_day(now, Plan {}, readers)) * 21 / 20
+  shortest_bar = bars.map(bar => bar.to - bar.from).min() else span
+  Chart {
+    lanes,
+    bars,
+    span,
+    least_width: (span * bar_pixels / shortest_bar).clamp(narrowest, widest),
+  }
+}
+
+fn lanes_for(now: Situation, plan: Plan, bars: [Bar]) -> List<Lane> {
+  (formats, supplies) = (now.formats(plan), now.supplies(plan))
+  names = copy_names(formats)
+  List.filled_by(formats.size, at => {
+    (format, free_on) = (formats[at], supplies[at].free_on)
+    own = bars.filter(bar => bar.lane == at)
+    is_used_up = format is :electronic(allowed) and own.size == allowed
+    expires_on: Int? = if is_used_up { own.last()?.to else free_on } else { none }
+    Lane { name: names[at], format, is_new: at >= now.list.holdings.size, free_on, expires_on }
+  })
+}
+
+// The scale covers all three outlooks, so that it holds still while a person compares them.
+fn last_day(now: Situation, plan: Plan, readers: Size) -> Int {
+  var day = shortest_span
+  for outlook in Outlook.all {
+    for supply in now.seen_as(outlook).supplies(plan) { day = max(day, supply.free_on) }
+    for place, loan in now.seen_as(outlook).loans(plan) {
+      if place < readers { day = max(day, loan.to) }
+    }
+  }
+
+  day
+}
+
+// Marks Mondays on a short chart, and otherwise as many firsts of the month as there's room for.
+pub fn Chart.ticks(self, today: Date) -> List<Tick> {
+  least_gap = (tick_pixels * @span).ceil_div(@least_width)
+  all = if least_gap <= 7 and @span <= 120 {
+    mondays(today, @span)
+  } else {
+    firsts(today, @span, least_gap)
+  }
+
+  // The label "Today" is at the left edge, and the last label has to fit before the right one.
+  all.filter(tick => least_gap * 3 / 4 <= tick.day <= @span - least_gap / 2)
+}
+
+fn mondays(today: Date, span: Int) -> List<Tick> {
+  var ticks = List<Tick>()
+  for day in days_until(today, today.monday())..=span by 7 {
+    ticks.push(Tick { day, marks: :week })
+  }
+
+  ticks
+}
+
+fn firsts(today: Date, span: Int, least_gap: Int) -> List<Tick> {
+  months =
+    [1, 2, 3, 6].first_where(count => count * 30 >= least_gap) else least_gap.ceil_div(365) * 12
+  var ticks = List<Tick>(), date = Date.of(today.year, 1, 1)
+  while date is some(first) and days_until(today, first) <= span {
+    ticks.push(Tick {
+      day: days_until(today, first),
+      marks: if first.month == 1 { :year } else { :month },
+    })
+
+    date = first.plus_months(months)
+  }
+
+  ticks
+}

@@ -1,0 +1,105 @@
+.plot {
+  display: grid;
+  grid-template-columns: auto 1fr;
+  max-height: 32rem;
+  overflow: auto;
+  font-size: 0.85rem;
+  isolation: isolate;
+}
+
+/* The dates and the copies' names stay in sight while the loans scroll under them. */
+.axis, .names, .corner { position: sticky; background: var(--panel) }
+.axis { top: 0; z-index: 3; height: 1.6rem; border-bottom: 1px solid var(--border) }
+.names { left: 0; z-index: 3; padding-right: 0.75rem; border-right: 1px solid var(--foreground) }
+.corner { top: 0; left: 0; z-index: 4 }
+
+.tick { position: absolute; padding-left: 0.3rem; color: var(--muted-foreground); white-space: nowrap }
+.tick.today { color: var(--foreground); font-weight: 600 }
+
+.lane-name, .bar, .key { --ink: var(--print); --wash: var(--print-wash) }
+.license { --ink: var(--license); --wash: var(--license-wash) }
+
+.lane-name {
+  display: grid;
+  grid-template-columns: auto 1fr;
+  column-gap: 0.4rem;
+  align-content: center;
+  align-items: center;
+  height: var(--lane);
+  color: var(--ink);
+  line-height: 1.2;
+  white-space: nowrap;
+}
+
+.lane-name small { grid-column: 2; font-size: 0.72rem; color: var(--muted-foreground) }
+.lane-name .new { color: var(--stamp-red); font-weight: 600 }
+
+.field { position: relative; overflow: hidden }
+.rule, .field .range { position: absolute; inset-block: 0 }
+.rule { border-left: 1px solid var(--border) }
+
+.range {
+  background: color-mix(in srgb, var(--stamp-red) 11%, transparent);
+  border-inline: 1px solid color-mix(in srgb, var(--stamp-red) 35%, transparent);
+}
+
+.track { position: relative; height: var(--lane) }
+
+/* Each loan is an arrow that points into the next one. */
+.bar, .busy {
+  --point: 7px;
+  position: absolute;
+  display: flex;
+  align-items: center;
+  box-sizing: content-box;
+  height: calc(var(--lane) - 12px);
+  min-height: 0;
+  margin-top: 6px;
+  padding: 0 4px 0 0;
+  border: 0;
+  border-radius: 0;
+  white-space: nowrap;
+  clip-path: polygon(0 0, calc(100% - var(--point)) 0, 100% 50%, calc(100% - var(--point)) 100%, 0 100%, var(--point) 50%);
+}
+
+.bar span, .busy span { position: relative; padding-inline: 0.8rem 0.3rem; overflow: hidden; text-overflow: ellipsis }
+
+.busy { container-type: inline-size; background: var(--muted); color: var(--muted-foreground) }
+.busy { clip-path: polygon(0 0, calc(100% - var(--point)) 0, 100% 50%, calc(100% - var(--point)) 100%, 0 100%) }
+.busy.on-order { font-style: italic }
+
+@container (width < 4.4rem) {
+  .busy span { display: none }
+}
+
+.bar { background: var(--wash); color: var(--foreground); cursor: pointer }
+.bar b { color: var(--ink) }
+.bar:hover { filter: brightness(0.95) saturate(1.4) }
+.bar[aria-pressed="true"] { --wash: var(--stamp-red); --ink: var(--panel); z-index: 1; color: var(--panel); font-weight: 600 }
+.bar i { position: absolute; inset-block: 0 }
+.bar .pickup { left: 0 }
+.bar .overdue { right: 0 }
+
+.pickup { background-image: linear-gradient(#0002, #0002) }
+.overdue { background-image: repeating-linear-gradient(120deg, transparent 0 3px, color-mix(in srgb, var(--ink) 45%, transparent) 3px 4.5px) }
+
+.expired {
+  position: absolute;
+  inset-block: 0;
+  display: flex;
+  gap: 0.25rem;
+  align-items: center;
+  padding-left: 0.7rem;
+  color: var(--muted-foreground);
+}
+
+.alert { margin: 0.75rem 0 0 }
+
+.legend { display: flex; flex-wrap: wrap; gap: 0.25rem 1.1rem; margin: 0.75rem 0 0; padding: 0; list-style: none; font-size: 0.8rem; color: var(--muted-foreground) }
+.legend li { display: flex; gap: 0.4rem; align-items: center; margin: 0 }
+.key { width: 1.1rem; height: 0.8rem }
+.key:not(.range) { background-color: var(--wash) }
+
+@media (prefers-reduced-motion: no-preference) {
+  .bar, .busy, .expired, .field .range { transition: 0.35s ease; transition-property: top, left, width }
+}

@@ -1,0 +1,50 @@
+// The top of app.tests says when the example's copies come free.
+import test_tabs { css, open_tab, wait }
+
+with test_tabs
+
+test "the chart has a lane for each copy, and a bar for each reader" {
+  tab = open_tab("/")
+  expect tab.texts(css(".lane-name b")) == ["Print 1", "Print 2", "Print 3", "License 1"]
+  expect tab.count(css(".bar")) == 14
+  expect tab.texts(css(".bar.license")) == ["2 Ben", "5 Elena"]
+  expect tab.is_visible("Farid has Print 1 from Apr 1, 2027 to Apr 27, 2027")
+  expect tab.texts(css(".expired")) == ["Expired"]
+}
+
+test "clicking a bar asks about that reader" {
+  tab = open_tab("/")
+  tab.click(css(".bar", text: "7 Grace"))
+  expect tab.texts(css(".answer h2")) == ["Grace can expect a turn in 38 days."]
+  expect tab.texts(css(".bar[aria-pressed=true]")) == ["7 Grace"]
+}
+
+test "the outlook redraws the chart, and leaves the answer as it was" {
+  tab = open_tab("/")
+  tab.click(css("button", text: "Late"))
+  expect tab.is_visible("Nadia has Print 3 from Jun 23, 2027 to Jul 23, 2027")
+  expect tab.texts(css(".answer h2")) == ["Nadia can expect a turn in 98 days."]
+}
+
+test "someone who joins today is drawn only while they're chosen" {
+  tab = open_tab("/")
+  tab.type("Place in line", "14")
+  expect tab.texts(css(".bar[aria-pressed=true]")) == ["15 A new reader"]
+  tab.type("Place in line", "3")
+  expect tab.count(css(".bar")) == 14
+}
+
+test "bars, months and the shaded range are drawn to one scale" {
+  tab = open_tab("/")
+  tab.resize(1440, 900)
+  wait(1s)
+  left = tab.bounding_box(css(".field")).x
+  day = (tab.bounding_box(css(".tick", text: "Jun")).x - left) / 92.0
+  bar = tab.bounding_box(css(".bar", text: "14 Nadia"))
+  range = tab.bounding_box(css(".field .range"))
+  expect ((bar.x - left) / day).round() == 98.0 and ((bar.width - 4.0) / day).round() == 26.0
+  expect ((range.x - left) / day).round() == 82.0 and (range.width / day).round() == 32.0
+
+  lane = tab.bounding_box(css(".lane-name", text: "Print 3"))
+  expect lane.y < bar.y and bar.y + bar.height < lane.y + lane.height
+}
