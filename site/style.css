@@ -27,10 +27,21 @@ h2, h3 { font-family: var(--font-heading) }
 .masthead h1 svg { color: var(--primary-text) }
 .masthead p { margin: 0; color: var(--muted-foreground) }
 
-.workspace { display: grid; gap: 1.25rem; padding-bottom: 3rem }
+.workspace { display: grid; grid-template-columns: minmax(0, 1fr); gap: 1.25rem; padding-bottom: 3rem }
 .headline, .details { container-type: inline-size }
 .details { display: grid; grid-template-columns: minmax(0, 1fr); gap: 1.25rem; align-content: start }
 
 .panel { padding: 1rem 1.25rem; border: 1px solid var(--border); border-radius: var(--radius); background: var(--panel) }
 .panel > header { display: flex; flex-wrap: wrap; gap: 0.5rem 1rem; align-items: center; justify-content: space-between; margin-bottom: 0.75rem }
 .panel h2 { margin: 0; font-size: 1.25rem }
+
+/* On a wide screen the entries stay beside the results that they change. */
+@media (width >= 60rem) {
+  .workspace { grid-template: auto 1fr / 21rem minmax(0, 1fr) }
+  .entries { grid-area: 1 / 1 / span 2; position: sticky; top: 1rem; align-self: start; max-height: calc(100dvh - 2rem); overflow-y: auto }
+}
+
+@media (width < 40rem) {
+  .masthead, .workspace { padding-inline: 0.75rem }
+  .panel { padding-inline: 0.85rem }
+}

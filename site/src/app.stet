@@ -1,6 +1,7 @@
 import icons { Icon }
 import widgets/tooltips
 import ./answer { Answer }
+import ./entries { Entries }
 import ./timeline { Timeline }
 
 view Page() {
@@ -10,6 +11,7 @@ view Page() {
   </header>
   <main class="workspace">
     <div class="headline"><Answer/></div>
+    <Entries/>
     <div class="details"><Timeline/></div>
   </main>
   <tooltips.Tooltips/>

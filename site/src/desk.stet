@@ -3,6 +3,7 @@ import locale
 import time { Date }
 import ./example { example }
 import ./forecast { Outlook, Plan, Situation }
+import ./waitlist { Waitlist }
 
 // A chosen reader stays chosen as the queue moves.
 type Choice = last_in_line | reader(id: Int) | newcomer
@@ -21,6 +22,8 @@ pub live place: Size = match @choice {
   :newcomer => @list.readers.size
   else => max(@list.readers.size - 1, 0)
 }
+
+pub fn change(make_change: pure fn(edit Waitlist)) { make_change(edit @list) }
 
 pub fn choose(place: Size) {
   @choice = if @list.readers.get(place) is some(reader) { :reader(reader.id) } else { :newcomer }

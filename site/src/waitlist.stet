@@ -49,3 +49,31 @@ pub data Waitlist is Json {
   terms: Terms = Terms {},
   offers: Offers = Offers {},
 } where @readers.size <= max_readers
+
+pub type QueueSize = Int where 0 <= it <= max_readers, "Enter a whole number from 0 to 500."
+
+// Puts these people at the back of the queue. If they don't all fit, nobody is added.
+pub fn Waitlist.add_readers(edit self, names: [Text]) -> ignorable Bool {
+  claim result == (old @readers.size + names.size <= max_readers)
+  claim @readers.size == old @readers.size + if result { names.size } else { 0 }
+
+  // Nobody who was waiting loses their place.
+  claim every place, reader in old @readers { @readers[place] == reader }
+
+  if @readers.size + names.size > max_readers { return false }
+  first_id = (@readers.map(reader => reader.id).max() else 0) + 1
+  @readers.append(List.filled_by(names.size, at => Reader { id: first_id + at, name: names[at] }))
+  true
+}
+
+// Adds unnamed readers at the back, or takes readers off it.
+pub fn Waitlist.resize_queue(edit self, size: QueueSize) {
+  claim @readers.size == size
+
+  if size < @readers.size { return @readers.truncate(size) }
+  @add_readers(List.filled(size - @readers.size, ""))
+}
+
+pub fn Waitlist.rename_reader(edit self, id: Int, name: Str) {
+  if edit @readers.first_where(reader => reader.id == id) is some(reader) { reader.name = name }
+}
