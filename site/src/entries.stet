@@ -1,8 +1,15 @@
 // The panel in which a librarian describes the book.
+import widgets/tabs
+import ./copies_editor { CopiesEditor }
 import ./desk
 import ./queue_editor { QueueEditor }
+import ./terms_editor { TermsEditor }
+
+type Section = queue | copies | loans
 
 pub view Entries() {
+  var section = Section.queue
+
   <section class="panel entries stack" aria-label="The book and its waiting list">
     <label>
       "Book"
@@ -12,6 +19,27 @@ pub view Entries() {
         on.change={desk.change(list => list.title = value.trim())}
       />
     </label>
-    <QueueEditor/>
+    <tabs.Tabs
+      id="entries"
+      aria-label="Entries"
+      items={Section.all}
+      selected={@section}
+      on.select={@section = value}
+    >
+      view label(item) {
+        match item {
+          :queue => "Queue ({desk.list.readers.size})"
+          :copies => "Copies ({desk.list.holdings.size})"
+          :loans => "Loans"
+        }
+      }
+    </tabs.Tabs>
+    <tabs.Panel id="entries">
+      match @section {
+        :queue => <QueueEditor/>
+        :copies => <CopiesEditor/>
+        :loans => <TermsEditor/>
+      }
+    </tabs.Panel>
   </section>
 }

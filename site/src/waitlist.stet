@@ -5,9 +5,9 @@ import time { Date }
 // This limit keeps the page quick to draw.
 pub const max_readers = 500
 
-pub type LoanDays = Int where 1 <= it <= 365, "Enter a whole number of days from 1 to 365."
-pub type Days = Int where 0 <= it <= 365, "Enter a whole number of days from 0 to 365."
-pub type LoanCount = Int where 0 <= it <= 999, "Enter a whole number of loans from 0 to 999."
+pub type LoanDays = Int where 1 <= it <= 365
+pub type Days = Int where 0 <= it <= 365
+pub type LoanCount = Int where 0 <= it <= 999
 
 // A reader's name may be blank.
 pub data Reader is Json { key id: Int, name: Text = "" }
@@ -30,8 +30,8 @@ pub data Terms is Json {
 }
 
 pub type Price = Decimal(2)
-pub type Cost = Price where 0 <= it <= 100_000, "Enter a price from 0 to 100,000."
-pub type LicenseLoans = Int where 1 <= it <= 999, "Enter a whole number of loans from 1 to 999."
+pub type Cost = Price where 0 <= it <= 100_000
+pub type LicenseLoans = Int where 1 <= it <= 999
 
 // What the library could do about the wait, and at what price.
 pub data Offers is Json {
@@ -50,7 +50,7 @@ pub data Waitlist is Json {
   offers: Offers = Offers {},
 } where @readers.size <= max_readers
 
-pub type QueueSize = Int where 0 <= it <= max_readers, "Enter a whole number from 0 to 500."
+pub type QueueSize = Int where 0 <= it <= max_readers
 
 // Puts these people at the back of the queue. If they don't all fit, nobody is added.
 pub fn Waitlist.add_readers(edit self, names: [Text]) -> ignorable Bool {
@@ -76,4 +76,22 @@ pub fn Waitlist.resize_queue(edit self, size: QueueSize) {
 
 pub fn Waitlist.rename_reader(edit self, id: Int, name: Str) {
   if edit @readers.first_where(reader => reader.id == id) is some(reader) { reader.name = name }
+}
+
+// The copy starts out on the shelf. A license starts with as many loans as a new one has.
+pub fn Waitlist.add_holding(edit self, is_electronic: Bool) {
+  // This is the change that `adding_a_copy_delays_nobody` is about, in promises.stet.
+  claim @holdings.size == old @holdings.size + 1
+  claim self == Waitlist { ..old self, holdings: @holdings }
+  claim @holdings[..@holdings.size - 1] == old @holdings
+
+  id = (@holdings.map(holding => holding.id).max() else 0) + 1
+  format: Format = if is_electronic { :electronic(@offers.license_loans) } else { :print }
+  @holdings.push(Holding { id, format })
+}
+
+pub fn Waitlist.change_holding(edit self, id: Int, change: fn(edit Holding)) {
+  if edit @holdings.first_where(holding => holding.id == id) is some(holding) {
+    change(edit holding)
+  }
 }

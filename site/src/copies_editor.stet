@@ -1,0 +1,97 @@
+// Edits the copies that the library owns, and when each is due back.
+import icons { Icon }
+import ./chart { copy_names }
+import ./desk
+import ./forecast { days_until }
+import ./waitlist { Holding }
+import ./words
+
+pub view CopiesEditor() {
+  live names = copy_names(desk.list.holdings.map(holding => holding.format))
+
+  <div class="stack">
+    if desk.list.holdings.is_empty() {
+      <p class="muted">"There are no copies yet. Add each one that the library lends."</p>
+    }
+    <ul class="copies" tabindex="-1">
+      for at, holding in desk.list.holdings {
+        <CopyRow holding={holding} name={@names.get(at) else ""}/>
+      }
+    </ul>
+    <div class="adders">
+      <button
+        aria-label="Add a print copy"
+        on.click={desk.change(list => list.add_holding(is_electronic: false))}
+      >
+        <Icon name={icons.plus}/>"Print copy"
+      </button>
+      <button
+        aria-label="Add a license"
+        on.click={desk.change(list => list.add_holding(is_electronic: true))}
+      >
+        <Icon name={icons.plus}/>"License"
+      </button>
+    </div>
+    <small class="muted">
+      "Leave the date blank for a copy that's in. A license is an electronic copy, and its loans left don't include the one it's on now."
+    </small>
+  </div>
+}
+
+view CopyRow(holding: Holding, name: Str) {
+  fn change(make_change: pure fn(edit Holding)) {
+    id = holding.id
+    desk.change(list => list.change_holding(id, make_change))
+  }
+
+  <li class.license={holding.format is not :print}>
+    <header>
+      <Icon name={if holding.format is :print { icons.book } else { icons.tablet }}/>
+      <b>{name}</b>
+      <small class="state">{state_of(holding)}</small>
+      <button
+        class="ghost icon small"
+        aria-label="Remove {name}"
+        on.click={desk.change(list => list.holdings.retain(other => other.id != holding.id))}
+      >
+        <Icon name={icons.x}/>
+      </button>
+    </header>
+    <div class="fields">
+      <label>
+        "Due back"
+        <input
+          type="date"
+          aria-label="{name}: due back"
+          max="9999-12-31"
+          value={holding.due}
+          on.change={change(it => it.due = value)}
+        />
+      </label>
+      if holding.format is :electronic(left) {
+        <label>
+          "Loans left"
+          <input
+            type="number"
+            aria-label="{name}: loans left"
+            min="0"
+            max="999"
+            value={left}
+            on.change={change(it => it.format = :electronic(value))}
+          />
+        </label>
+      }
+    </div>
+  </li>
+}
+
+fn state_of(holding: Holding) -> Text {
+  days = holding.due.map(due => days_until(desk.today, due))
+  if days is some(ahead) and ahead >= 0 { return "due {words.in_days(ahead)}" }
+  match (holding.format, days) {
+    (:print, some(behind)) => "{words.days(-behind)} overdue"
+    (:print, none) => "on the shelf"
+    (:electronic(0), _) => "expired"
+    (:electronic(_), _) => "available"
+  }
+}
