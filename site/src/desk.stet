@@ -1,6 +1,8 @@
 // The page's state: the list, today's date, and whose turn is being asked about.
 import locale
+import storage
 import time { Date }
+import extra/undo { History }
 import ./example { example }
 import ./forecast { Outlook, Plan, Situation }
 import ./waitlist { Waitlist }
@@ -8,12 +10,19 @@ import ./waitlist { Waitlist }
 // A chosen reader stays chosen as the queue moves.
 type Choice = last_in_line | reader(id: Int) | newcomer
 
+var opened_on = read_date()
 pub var today = read_date()
-pub var list = example(read_date())
 pub var outlook = Outlook.typical
 pub var plan = Plan {}
 var choice = Choice.last_in_line
+var history = History<Waitlist>.new(max_steps: 200)
 
+// Undo would erase what another tab has done, so a change from there ends the history.
+live saved = storage.slot("waitlist", example(@opened_on), on.outside_change: @history.clear())
+
+pub live list = @saved.value
+pub live can_undo = @history.can_undo()
+pub live can_redo = @history.can_redo()
 pub live now = Situation { list: @list, today: @today, outlook: @outlook }
 
 // The place after the last reader stands for someone who joins today.
@@ -23,7 +32,39 @@ pub live place: Size = match @choice {
   else => max(@list.readers.size - 1, 0)
 }
 
-pub fn change(make_change: pure fn(edit Waitlist)) { make_change(edit @list) }
+// Every change to the list comes through here, so that it's saved and can be undone.
+pub fn change(make_change: pure fn(edit Waitlist)) {
+  before = @saved.change(list => {
+    unchanged = copy list
+    make_change(edit list)
+    unchanged
+  })
+
+  if before != @list { @history.record(before) }
+}
+
+pub fn undo() {
+  var version = copy @list
+  if @history.undo(edit version) { @saved.set(version) }
+}
+
+pub fn redo() {
+  var version = copy @list
+  if @history.redo(edit version) { @saved.set(version) }
+}
+
+// The terms and the prices belong to the library, so they carry over from one book to the next.
+pub fn switch_to(book: Waitlist) {
+  change(list => list = Waitlist {
+    ..list,
+    title: book.title,
+    readers: book.readers,
+    holdings: book.holdings,
+  })
+
+  @choice = :last_in_line
+  @plan = Plan {}
+}
 
 pub fn choose(place: Size) {
   @choice = if @list.readers.get(place) is some(reader) { :reader(reader.id) } else { :newcomer }
@@ -39,6 +80,6 @@ fn read_date() -> Date {
 task follow_the_date {
   loop {
     await sleep(1m)
-    @today = read_date()
+    if read_date() != @today { @today = read_date() }
   }
 }

@@ -14,6 +14,7 @@ pub view Entries() {
     <label>
       "Book"
       <input
+        id="title"
         placeholder="Title"
         value={desk.list.title}
         on.change={desk.change(list => list.title = value.trim())}

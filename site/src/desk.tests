@@ -1,0 +1,67 @@
+import test_tabs { css, open_tab, wait }
+
+with test_tabs
+
+test "the list outlasts a reload, and its due dates stay where they were" {
+  tab = open_tab("/")
+  tab.click("Remove Ben")
+  wait(48h)
+  tab.reload()
+  expect tab.texts(css(".answer h2")) == ["Nadia can expect a turn in 88 days."]
+}
+
+test "changes are undone and redone one at a time" {
+  tab = open_tab("/")
+  expect tab.is_disabled("Undo")
+  tab.click("Remove Ben")
+  tab.click("Remove Dev")
+  tab.click("Undo")
+  expect tab.texts(css(".bar"))[..3] == ["1 Amara", "2 Chloe", "3 Dev"]
+  tab.click("Undo")
+  expect tab.count(css(".bar")) == 14 and tab.is_disabled("Undo")
+  tab.click("Redo")
+  tab.reload()
+  expect tab.count(css(".bar")) == 13
+}
+
+test "a new list keeps the library's terms, and can be undone" {
+  tab = open_tab("/")
+  tab.click("Loans")
+  tab.type("Loan length", "28")
+  tab.click("Start a new list")
+  expect tab.value("Book") == "" and tab.value("Loan length") == "28"
+  expect tab.is_visible("Add a copy to see who has it when.")
+  tab.click("Undo")
+  expect tab.texts(css(".answer h2")) == ["Nadia can expect a turn in 119 days."]
+}
+
+test "a double click on Start a new list leaves it blank, with the example on offer" {
+  tab = open_tab("/")
+  tab.double_click("Start a new list")
+  expect tab.count(css(".bar")) == 0
+  tab.click("Show an example")
+  expect tab.count(css(".bar")) == 14
+}
+
+test "two tabs edit one list, and neither can undo the other's work" {
+  (first, second) = (open_tab("/"), open_tab("/"))
+  first.click("Remove Ben")
+  second.click("Remove Dev")
+  expect first.texts(css(".bar"))[..3] == ["1 Amara", "2 Chloe", "3 Elena"]
+  expect first.is_disabled("Undo") and not second.is_disabled("Undo")
+}
+
+test "a saved list that can't be read gives way to the example" {
+  tab = open_tab("/")
+  tab.store(:local, "waitlist", `{"terms":{"loan_days":0}}`)
+  tab.reload()
+  expect tab.count(css(".bar")) == 14
+}
+
+test "the page still works when nothing can be saved" {
+  tab = open_tab("/")
+  tab.set_storage_full(true)
+  tab.click("Remove Ben")
+  expect tab.count(css(".bar")) == 13
+  expect tab.has_text(css("#notices"), "save")
+}
