@@ -4,7 +4,6 @@ import ./forecast { Outlook, Plan }
 import ./words
 
 pub view Answer() {
-  live name = words.name_at(desk.list.readers, desk.place)
   live wait = desk.now.seen_as(:typical).wait(Plan {}, desk.place)
 
   <section class="answer" aria-label="Estimate">
@@ -14,11 +13,11 @@ pub view Answer() {
         if not desk.list.title.is_blank() { " for " <cite>{desk.list.title}</cite> }
       </p>
       if @wait is some(days) {
-        <h2>"{@name} can expect a turn " <em>{words.in_days(days)}</em>"."</h2>
+        <h2>"{desk.name} can expect a turn " <em>{words.in_days(days)}</em>"."</h2>
       } else if desk.list.holdings.is_empty() {
         <h2>"There's no copy to wait for yet."</h2>
       } else {
-        <h2>"{@name} won't get a turn: " <em>"the licenses run out first"</em>"."</h2>
+        <h2>"{desk.name} won't get a turn: " <em>"the licenses run out first"</em>"."</h2>
       }
       <PlacePicker/>
     </div>
@@ -36,7 +35,7 @@ view PlacePicker() {
       <input
         type="range"
         aria-label="Place in line"
-        aria-valuetext="{words.ordinal(desk.place)}, {words.name_at(desk.list.readers, desk.place)}"
+        aria-valuetext="{words.ordinal(desk.place)}, {desk.name}"
         min="0"
         max={@waiting}
         value={desk.place}

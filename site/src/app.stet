@@ -2,6 +2,7 @@ import icons { Icon }
 import widgets/toasts
 import widgets/tooltips
 import ./answer { Answer }
+import ./comparison { Comparison }
 import ./desk
 import ./entries { Entries }
 import ./example { example }
@@ -17,7 +18,7 @@ view Page() {
   <main class="workspace">
     <div class="headline"><Answer/></div>
     <Entries/>
-    <div class="details"><Timeline/></div>
+    <div class="details"><Timeline/><Comparison/></div>
   </main>
   <toasts.ToastList/>
   <tooltips.Tooltips/>

@@ -5,7 +5,9 @@ import time { Date }
 import extra/undo { History }
 import ./example { example }
 import ./forecast { Outlook, Plan, Situation }
+import ./options { goal_for }
 import ./waitlist { Waitlist }
+import ./words
 
 // A chosen reader stays chosen as the queue moves.
 type Choice = last_in_line | reader(id: Int) | newcomer
@@ -31,6 +33,12 @@ pub live place: Size = match @choice {
   :newcomer => @list.readers.size
   else => max(@list.readers.size - 1, 0)
 }
+
+pub live goal = goal_for(@now, @place)
+pub live name = words.name_at(@list.readers, @place)
+
+// The chosen reader's wait as things stand, with no plan.
+pub live wait = @now.wait(Plan {}, @place)
 
 // Every change to the list comes through here, so that it's saved and can be undone.
 pub fn change(make_change: pure fn(edit Waitlist)) {

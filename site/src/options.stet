@@ -1,5 +1,5 @@
 // Compares the three ways to shorten a wait, each one taken by itself.
-import ./forecast { Extra, Plan, Situation }
+import ./forecast { Extra, Plan, Situation, days_until }
 import ./schedule { count_served }
 import ./waitlist { Offers, Price, Waitlist }
 
@@ -18,6 +18,13 @@ pub data Option {
   needed: Extra?,
   // A few amounts to compare, from none upward. The one that's needed is among them.
   rungs: List<Rung>,
+}
+
+pub fn goal_for(now: Situation, place: Size) -> Goal {
+  match now.list.target {
+    :within(days) => Goal { place, days }
+    :by_date(date) => Goal { place, days: days_until(now.today, date) }
+  }
 }
 
 pub fn Goal.is_met_by(self, wait: Int?) -> Bool { wait is some(days) and days <= @days }

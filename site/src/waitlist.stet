@@ -33,8 +33,11 @@ pub type Price = Decimal(2)
 pub type Cost = Price where 0 <= it <= 100_000
 pub type LicenseLoans = Int where 1 <= it <= 999
 
+pub type Currency is Json = usd | cad | eur | gbp | aud | nzd | inr | zar
+
 // What the library could do about the wait, and at what price.
 pub data Offers is Json {
+  currency: Currency = :usd,
   print_price: Cost = 28,
   delivery_days: Days = 10,
   license_price: Cost = 55,
@@ -42,12 +45,18 @@ pub data Offers is Json {
   shortest_loan: LoanDays = 7,
 }
 
+pub type TargetDays = Int where 0 <= it <= 9999
+
+// A library's policy is a number of days, but an essay's deadline is a date, which draws nearer.
+pub type Target is Json = within(TargetDays) | by_date(Date)
+
 pub data Waitlist is Json {
   title: Text = "",
   readers: List<Reader> = [],
   holdings: List<Holding> = [],
   terms: Terms = Terms {},
   offers: Offers = Offers {},
+  target: Target = :within(42),
 } where @readers.size <= max_readers
 
 pub type QueueSize = Int where 0 <= it <= max_readers

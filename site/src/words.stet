@@ -2,7 +2,7 @@
 import locale
 import messages { DateStyle }
 import time { Date }
-import ./waitlist { Reader }
+import ./waitlist { Currency, Price, Reader }
 
 // Place 0 is "1st".
 pub fn ordinal(place: Size) -> Text {
@@ -36,4 +36,24 @@ pub fn in_days(wait: Int) -> Text {
 
 pub fn date(today: Date, day: Int, style: DateStyle = :medium) -> Text {
   locale.date(today.plus_days(day) else return "after 9999", style)
+}
+
+pub fn money(amount: Price, currency: Currency) -> Text {
+  locale.money(
+    amount,
+    currency.name.upper_ascii(),
+    decimals: if amount.units % 100 == 0 { 0 } else { 2 },
+  )
+}
+
+// Says where a change leaves a reader, as in "Apr 8, 2027, 60 days sooner".
+pub fn outcome(today: Date, before: Int?, after: Int?) -> Text {
+  wait = after else return "still no turn"
+  when = date(today, wait)
+  earlier_wait = before else return "{when}, instead of never"
+  if wait == earlier_wait {
+    "{when}, no sooner"
+  } else {
+    "{when}, {days(earlier_wait - wait)} sooner"
+  }
 }
