@@ -5,7 +5,7 @@ import time { Date }
 import extra/undo { History }
 import ./example { example }
 import ./forecast { Outlook, Plan, Situation }
-import ./options { goal_for }
+import ./options { Lever, goal_for }
 import ./waitlist { Waitlist }
 import ./words
 
@@ -15,7 +15,7 @@ type Choice = last_in_line | reader(id: Int) | newcomer
 var opened_on = read_date()
 pub var today = read_date()
 pub var outlook = Outlook.typical
-pub var plan = Plan {}
+var tried = Plan {}
 var choice = Choice.last_in_line
 var history = History<Waitlist>.new(max_steps: 200)
 
@@ -32,6 +32,13 @@ pub live place: Size = match @choice {
   :reader(id) if @list.readers.find_where(reader => reader.id == id) is some(found) => found
   :newcomer => @list.readers.size
   else => max(@list.readers.size - 1, 0)
+}
+
+// The terms may have changed since the plan was tried, and loans still stop at the shortest
+// allowed.
+pub live plan = Plan {
+  ..@tried,
+  days_cut: min(@tried.days_cut, Lever.shorter_loans.most_steps(@list)),
 }
 
 pub live goal = goal_for(@now, @place)
@@ -71,7 +78,7 @@ pub fn switch_to(book: Waitlist) {
   })
 
   @choice = :last_in_line
-  @plan = Plan {}
+  @tried = Plan {}
 }
 
 pub fn choose(place: Size) {
@@ -79,6 +86,8 @@ pub fn choose(place: Size) {
 }
 
 pub fn set_outlook(chosen: Outlook) { @outlook = chosen }
+
+pub fn try_out(chosen: Plan) { @tried = chosen }
 
 fn read_date() -> Date {
   locale.local_date(Clock.now()) else panic("the clock is out of range")

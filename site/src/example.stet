@@ -4,7 +4,7 @@ import ./waitlist { Holding, Reader, Waitlist }
 
 const names: List<Text> = [
   "Amara", "Ben", "Chloe", "Dev", "Elena", "Farid", "Grace",
-  "Hugo", "Ines", "Jun", "Kofi", "Lena", "Mateo", "Nadia",
+  "Hugo", "Ines", "Jonas", "Kofi", "Lena", "Mateo", "Nadia",
 ]
 
 pub fn example(today: Date) -> Waitlist {

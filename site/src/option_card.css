@@ -18,6 +18,7 @@ p { margin: 0 }
 .amount { font: 700 1.6rem/1.2 var(--font-heading) }
 .price { display: flex; gap: 0.5rem; align-items: center; min-height: 1.6rem; font-weight: 600 }
 .outcome { color: var(--muted-foreground) }
+.outcome + button { margin-top: 0.5rem }
 
 figure { margin: 0 }
 figcaption { margin: 0; font-size: 0.75rem; text-align: center; color: var(--muted-foreground) }

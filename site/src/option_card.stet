@@ -1,7 +1,7 @@
 // One way to shorten the wait: how much of it the target takes, and what it's assumed to cost.
 import icons { Icon }
 import ./desk
-import ./forecast { Extra, loan_days }
+import ./forecast { Extra, Plan, loan_days }
 import ./options { Lever, Option, cost }
 import ./setting { Setting }
 import ./words
@@ -45,12 +45,24 @@ view Verdict(option: Option, is_cheaper: Bool) {
         if is_cheaper { <span class="badge success">"Cheaper to buy"</span> }
       </p>
       <p class="outcome">{words.outcome(desk.today, desk.wait, desk.now.wait(plan, desk.place))}</p>
+      <button
+        class="small"
+        aria-label="Show on the chart: {amount(option.lever, steps)}"
+        on.click={show_on_chart(plan)}
+      >
+        "Show on the chart"
+      </button>
     }
     none => {
       <p class="amount muted">"Not enough"</p>
       <p class="outcome">{shortfall(option)}</p>
     }
   }
+}
+
+fn show_on_chart(plan: Plan) {
+  desk.try_out(plan)
+  Window.scroll_to("timeline")
 }
 
 fn shortened_loan(steps: Extra) -> Int {

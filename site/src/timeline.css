@@ -1,3 +1,5 @@
+#timeline { scroll-margin-top: 1rem }
+
 .plot {
   display: grid;
   grid-template-columns: auto 1fr;
@@ -34,7 +36,7 @@
 .lane-name small { grid-column: 2; font-size: 0.72rem; color: var(--muted-foreground) }
 .lane-name .new { color: var(--stamp-red); font-weight: 600 }
 
-.field { position: relative; overflow: hidden }
+.field { position: relative; padding-bottom: 1.1rem; overflow: hidden }
 .rule, .field .range { position: absolute; inset-block: 0 }
 .rule { border-left: 1px solid var(--border) }
 
@@ -42,6 +44,10 @@
   background: color-mix(in srgb, var(--stamp-red) 11%, transparent);
   border-inline: 1px solid color-mix(in srgb, var(--stamp-red) 35%, transparent);
 }
+
+.deadline { position: absolute; inset-block: 0; z-index: 2; border-left: 1.5px dashed var(--stamp-blue); pointer-events: none }
+.deadline span { position: absolute; bottom: 0; padding-inline: 0.3rem; font-size: 0.75rem; font-weight: 600; color: var(--stamp-blue) }
+.deadline.flipped span { right: 0 }
 
 .track { position: relative; height: var(--lane) }
 
@@ -99,6 +105,7 @@
 .legend li { display: flex; gap: 0.4rem; align-items: center; margin: 0 }
 .key { width: 1.1rem; height: 0.8rem }
 .key:not(.range) { background-color: var(--wash) }
+.key.out { --wash: var(--muted); border: 1px solid var(--border) }
 
 @media (prefers-reduced-motion: no-preference) {
   .bar, .busy, .expired, .field .range { transition: 0.35s ease; transition-property: top, left, width }

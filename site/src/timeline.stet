@@ -3,6 +3,7 @@ import icons { Icon }
 import ./chart { Bar, Chart, Lane, Tick }
 import ./desk
 import ./forecast { Outlook }
+import ./what_if { WhatIf }
 import ./words
 
 const lane_pixels = 46
@@ -11,7 +12,7 @@ const lane_pixels = 46
 live layout = chart.lay_out(desk.now, desk.plan, max(desk.list.readers.size, desk.place + 1))
 
 pub view Timeline() {
-  <section class="panel" aria-labelledby="timeline-title">
+  <section id="timeline" class="panel" aria-labelledby="timeline-title">
     <header>
       <h2 id="timeline-title">"From reader to reader"</h2>
       <div class="segmented" role="group" aria-label="Outlook">
@@ -22,6 +23,7 @@ pub view Timeline() {
         }
       </div>
     </header>
+    <WhatIf/>
     if @layout.lanes.is_empty() {
       <p class="empty">"Add a copy to see who has it when."</p>
     } else {
@@ -75,6 +77,7 @@ view Plot() {
         <div class="rule" style.left="{across(tick.day)}%"></div>
       }
       <Range/>
+      <TargetLine/>
       for at, lane in @layout.lanes key at { <Track lane={lane}/> }
       for bar in @layout.bars key bar.place {
         <LoanBar
@@ -103,6 +106,18 @@ view Range() {
   late = desk.now.seen_as(:late).wait(desk.plan, desk.place) else return
 
   <div class="range" style.left="{across(early)}%" style.width="{across(late - early)}%"></div>
+}
+
+view TargetLine() {
+  if 0 <= desk.goal.days <= @layout.span {
+    <div
+      class="deadline"
+      class.flipped={across(desk.goal.days) > 80.0}
+      style.left="{across(desk.goal.days)}%"
+    >
+      <span>"Target"</span>
+    </div>
+  }
 }
 
 view LaneName(lane: Lane) {
@@ -174,6 +189,7 @@ view Unserved() {
 
 view Legend() {
   <ul class="legend">
+    <li><i class="key out"></i>"Out now, or on order"</li>
     <li><i class="key pickup"></i>"On the hold shelf"</li>
     <li><i class="key"></i>"With the reader"</li>
     <li><i class="key overdue"></i>"Overdue"</li>

@@ -34,7 +34,7 @@ test "someone who joins today is drawn only while they're chosen" {
   expect tab.count(css(".bar")) == 14
 }
 
-test "bars, months and the shaded range are drawn to one scale" {
+test "bars, months, the target and the shaded range are drawn to one scale" {
   tab = open_tab("/")
   tab.resize(1440, 900)
   wait(1s)
@@ -44,6 +44,8 @@ test "bars, months and the shaded range are drawn to one scale" {
   range = tab.bounding_box(css(".field .range"))
   expect ((bar.x - left) / day).round() == 98.0 and ((bar.width - 4.0) / day).round() == 26.0
   expect ((range.x - left) / day).round() == 82.0 and (range.width / day).round() == 32.0
+
+  expect ((tab.bounding_box(css(".deadline")).x - left) / day).round() == 42.0
 
   lane = tab.bounding_box(css(".lane-name", text: "Print 3"))
   expect lane.y < bar.y and bar.y + bar.height < lane.y + lane.height
