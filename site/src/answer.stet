@@ -6,7 +6,7 @@ import ./words
 pub view Answer() {
   live wait = desk.now.seen_as(:typical).wait(Plan {}, desk.place)
 
-  <section class="answer" aria-label="Estimate">
+  <section id="answer" class="answer" aria-label="Estimate">
     <div class="verdict">
       <p class="eyebrow">
         "{words.ordinal(desk.place)} in line"

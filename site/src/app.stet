@@ -5,6 +5,7 @@ import ./answer { Answer }
 import ./comparison { Comparison }
 import ./desk
 import ./entries { Entries }
+import ./everyone { Everyone }
 import ./example { example }
 import ./timeline { Timeline }
 import ./waitlist { Waitlist }
@@ -18,7 +19,7 @@ view Page() {
   <main class="workspace">
     <div class="headline"><Answer/></div>
     <Entries/>
-    <div class="details"><Timeline/><Comparison/></div>
+    <div class="details"><Timeline/><Comparison/><Everyone/></div>
   </main>
   <toasts.ToastList/>
   <tooltips.Tooltips/>

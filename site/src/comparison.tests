@@ -60,7 +60,7 @@ test "the comparison follows the chosen reader and the outlook" {
   tab.type("Place in line", "6")
   expect tab.has_text(css(".standing"), "Grace already meets the target")
   expect amounts(tab) == ["Not needed", "Not needed", "Not needed"]
-  tab.click(css("button", text: "Late"))
+  tab.click(css(".segmented button", text: "Late"))
   expect amounts(tab) == ["1 more copy", "1 more license", "17-day loans"]
 }
 

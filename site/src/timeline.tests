@@ -21,7 +21,7 @@ test "clicking a bar asks about that reader" {
 
 test "the outlook redraws the chart, and leaves the answer as it was" {
   tab = open_tab("/")
-  tab.click(css("button", text: "Late"))
+  tab.click(css(".segmented button", text: "Late"))
   expect tab.is_visible("Nadia has Print 3 from Jun 23, 2027 to Jul 23, 2027")
   expect tab.texts(css(".answer h2")) == ["Nadia can expect a turn in 98 days."]
 }
