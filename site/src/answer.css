@@ -4,7 +4,7 @@
   grid-template-columns: minmax(0, 1fr) auto;
   gap: 1.25rem 2.5rem;
   align-items: center;
-  padding: 1.25rem 1.75rem;
+  padding: 1.1rem 1.75rem 0.75rem;
   border: 1px solid var(--slip-edge);
   border-top: 4px double var(--stamp-red);
   border-radius: 3px 3px var(--radius) var(--radius);
@@ -21,6 +21,7 @@ h2 em { font-style: normal; font-weight: 700; color: var(--stamp-red) }
 .picker small { color: var(--muted-foreground) }
 .picker small:last-child { text-align: end }
 
+.dates { display: grid; gap: 0.5rem; justify-items: center }
 .stamps { display: flex; gap: 1rem; align-items: center; justify-content: center; margin: 0 }
 
 .stamp {

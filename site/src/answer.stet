@@ -1,6 +1,9 @@
 // The card that answers the question, for any place in the queue.
+import icons { Icon }
+import widgets/toasts
 import ./desk
 import ./forecast { Outlook, Plan }
+import ./note { note_for }
 import ./words
 
 pub view Answer() {
@@ -21,10 +24,25 @@ pub view Answer() {
       }
       <PlacePicker/>
     </div>
-    <dl class="stamps">
-      for outlook in Outlook.all { <Stamp outlook={outlook}/> }
-    </dl>
+    <div class="dates">
+      <dl class="stamps">
+        for outlook in Outlook.all { <Stamp outlook={outlook}/> }
+      </dl>
+      <button class="ghost small" on.click={copy_note()}>
+        <Icon name={icons.clipboard_copy}/>"Copy a note for this reader"
+      </button>
+    </div>
   </section>
+}
+
+action copy_note() {
+  skip if running
+
+  if await Clipboard.write(note_for(desk.now, desk.place)) {
+    toasts.show("The note is copied, ready to paste into a message.", kind: :success)
+  } else {
+    toasts.show("This browser wouldn't copy the note.", kind: :error)
+  }
 }
 
 view PlacePicker() {

@@ -27,3 +27,25 @@ test "a page that's left open overnight counts from the new day" {
   expect tab.texts(css(".answer h2")) == ["Nadia can expect a turn in 97 days."]
   expect tab.texts(css(".stamp.typical .date")) == ["Jun 7, 2027"]
 }
+
+test "the note gives the reader's real dates, and not those of a plan" {
+  tab = open_tab("/")
+  tab.click("One more license")
+  tab.click("Copy a note for this reader")
+  expect tab.copied()
+    == "As of Mar 1, 2027, you're 14th in line for “The Left Hand of Darkness”. "
+      + "We expect a copy to be ready around Jun 7, 2027. Depending on when others return it, "
+      + "that could be any time from May 22, 2027 to Jun 23, 2027."
+}
+
+test "the note gives no date without a copy, and no range for one that's on the shelf" {
+  tab = open_tab("/")
+  opening = "As of Mar 1, 2027, you'd be 1st in line for this book."
+  tab.click("Start a new list")
+  tab.click("Copy a note for this reader")
+  expect tab.copied() == "{opening} We can't give you a date until the library has another copy."
+  tab.click("Copies (0)")
+  tab.click("Add a print copy")
+  tab.click("Copy a note for this reader")
+  expect tab.copied() == "{opening} We expect a copy to be ready around Mar 1, 2027."
+}

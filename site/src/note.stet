@@ -1,0 +1,20 @@
+// A few sentences for a librarian to send to a reader. They name nobody else in the queue.
+import ./forecast { Plan, Situation }
+import ./words
+
+pub fn note_for(now: Situation, place: Size) -> Text {
+  you = if place < now.list.readers.size { "you're" } else { "you'd be" }
+  book = if now.list.title.is_blank() { "this book" } else { "“{now.list.title}”" }
+  "As of {words.date(now.today, 0)}, {you} {words.ordinal(place)} in line for {book}. {prospects(now, place)}"
+}
+
+fn prospects(now: Situation, place: Size) -> Text {
+  no_date = "We can't give you a date until the library has another copy."
+  early = now.seen_as(:early).wait(Plan {}, place) else return no_date
+  typical = now.seen_as(:typical).wait(Plan {}, place) else return no_date
+  late = now.seen_as(:late).wait(Plan {}, place) else return no_date
+
+  expected = "We expect a copy to be ready around {words.date(now.today, typical)}."
+  if early == late { return expected }
+  "{expected} Depending on when others return it, that could be any time from {words.date(now.today, early)} to {words.date(now.today, late)}."
+}
