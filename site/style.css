@@ -26,7 +26,7 @@ h2, h3 { font-family: var(--font-heading) }
 .masthead h1 { display: flex; gap: 0.5rem; align-items: center; margin: 0; font-size: 1.5rem }
 .masthead h1 svg { color: var(--primary-text) }
 .masthead p { margin: 0; color: var(--muted-foreground) }
-.toolbar { display: flex; gap: 0.25rem; margin-inline-start: auto }
+.toolbar { display: flex; gap: 0.25rem; align-items: center; margin-inline-start: auto }
 
 .workspace { display: grid; grid-template-columns: minmax(0, 1fr); gap: 1.25rem; padding-bottom: 3rem }
 .headline, .details { container-type: inline-size }

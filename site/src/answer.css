@@ -2,7 +2,7 @@
 .answer {
   display: grid;
   grid-template-columns: minmax(0, 1fr) auto;
-  gap: 1.25rem 2.5rem;
+  gap: 1rem 2rem;
   align-items: center;
   padding: 1.1rem 1.75rem 0.75rem;
   border: 1px solid var(--slip-edge);
@@ -13,7 +13,7 @@
 
 .eyebrow { margin: 0 0 0.25rem; color: var(--muted-foreground); overflow-wrap: anywhere }
 cite { font-family: var(--font-heading); font-size: 1.08em; color: var(--foreground) }
-h2 { margin: 0; font-size: 1.7rem; line-height: 1.2; font-weight: 500; overflow-wrap: anywhere }
+h2 { margin: 0; font-size: 1.6rem; line-height: 1.2; font-weight: 500; overflow-wrap: anywhere }
 h2 em { font-style: normal; font-weight: 700; color: var(--stamp-red) }
 
 .picker { display: grid; grid-template-columns: 1fr 1fr; margin-top: 0.75rem }
@@ -22,10 +22,12 @@ h2 em { font-style: normal; font-weight: 700; color: var(--stamp-red) }
 .picker small:last-child { text-align: end }
 
 .dates { display: grid; gap: 0.5rem; justify-items: center }
-.stamps { display: flex; gap: 1rem; align-items: center; justify-content: center; margin: 0 }
+.stamps { display: flex; gap: 0.75rem; align-items: center; justify-content: center; margin: 0 }
 
 .stamp {
-  padding: 0.5rem 0.7rem;
+  /* The width is fixed so that the slider doesn't change size while it's being dragged. */
+  width: 8.9rem;
+  padding-block: 0.5rem;
   border: 2px solid;
   border-radius: 6px;
   color: var(--stamp-blue);
@@ -39,16 +41,16 @@ h2 em { font-style: normal; font-weight: 700; color: var(--stamp-red) }
 .stamp dt { font-weight: 700; letter-spacing: 0.18em; text-transform: uppercase }
 .stamp .date { font-size: 0.95rem; font-weight: 700; text-transform: uppercase }
 .stamp.late { rotate: 2.5deg }
-.stamp.typical { padding: 0.75rem 0.9rem; border: 5px double; color: var(--stamp-red); rotate: -1deg }
+.stamp.typical { width: 11.6rem; padding-block: 0.75rem; border: 5px double; color: var(--stamp-red); rotate: -1deg }
 .stamp.typical .date { font-size: 1.3rem }
 
-@container (width < 56rem) {
+@container (width < 60rem) {
   .answer { grid-template-columns: minmax(0, 1fr) }
 }
 
 @container (width < 34rem) {
   .answer { padding: 1rem }
   h2 { font-size: 1.4rem }
-  .stamps { flex-wrap: wrap; gap: 0.75rem }
+  .stamps { flex-wrap: wrap }
   .stamp.typical { order: -1; margin-inline: calc(50% - 7rem); width: 14rem }
 }

@@ -36,6 +36,7 @@ view Toolbar() {
   }
 
   <div class="toolbar">
+    if desk.is_example { <span class="badge">"Example list"</span> }
     <button
       class="ghost icon"
       aria-label="Undo"

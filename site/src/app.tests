@@ -49,3 +49,32 @@ test "the note gives no date without a copy, and no range for one that's on the 
   tab.click("Copy a note for this reader")
   expect tab.copied() == "{opening} We expect a copy to be ready around Mar 1, 2027."
 }
+
+test "the page fits a phone, with each section open" {
+  tab = open_tab("/")
+  tab.resize(360, 740)
+  tab.click("One more license")
+  for section in ["Copies (4)", "Loans", "Queue (14)"] {
+    tab.click(section)
+    expect not tab.overflows_horizontally(css("html"))
+  }
+}
+
+test "the longest queue is answered too" {
+  set_time_limit(120s)
+  tab = open_tab("/")
+  tab.type("Readers waiting", "500")
+  tab.press("enter")
+
+  // The license serves two readers, so the last has the 166th turn of Print 3.
+  expect tab.texts(css(".answer h2")) == ["Reader 500 can expect a turn in 4,310 days."]
+  expect tab.count(css(".bar")) == 500
+  expect tab.texts(css(".option .amount")) == ["247 more copies", "165 more licenses", "Not enough"]
+  for place in [100, 200, 300, 400, 450] { tab.type("Place in line", "{place}") }
+  expect tab.texts(css(".bar[aria-pressed=true]")) == ["451 Reader 451"]
+}
+
+test "nothing that a person does at random breaks the page" {
+  set_time_limit(120s)
+  open_tab("/").run_random_steps(60)
+}

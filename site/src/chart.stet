@@ -28,7 +28,7 @@ pub data Chart {
 }
 
 pub data Tick { key day: Int, marks: Period }
-pub type Period = week | month | year
+pub type Period = week | month | year(Int)
 
 const shortest_span = 28
 const bar_pixels = 52
@@ -129,7 +129,7 @@ fn firsts(today: Date, span: Int, least_gap: Int) -> List<Tick> {
   while date is some(first) and days_until(today, first) <= span {
     ticks.push(Tick {
       day: days_until(today, first),
-      marks: if first.month == 1 { :year } else { :month },
+      marks: if first.month == 1 { :year(first.year) } else { :month },
     })
 
     date = first.plus_months(months)

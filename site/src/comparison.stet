@@ -9,6 +9,9 @@ pub view Comparison() {
   live ways = compare(desk.now, desk.goal)
   live cheaper = cheaper_purchase(desk.list.offers, @ways)
 
+  // The cards' bars share a scale, which goes up to the longest wait on any of them.
+  live tallest = max(@ways.flat_map(way => way.rungs).filter_map(rung => rung.wait).max() else 0, 1)
+
   <section class="panel" aria-labelledby="comparison-title">
     <header>
       <h2 id="comparison-title">"Shorten the wait"</h2>
@@ -17,7 +20,7 @@ pub view Comparison() {
     <p class="standing" role="status">{standing()}</p>
     <div class="ways">
       for way in @ways {
-        <OptionCard option={way} is_cheaper={way.lever == @cheaper}/>
+        <OptionCard option={way} is_cheaper={way.lever == @cheaper} tallest={@tallest}/>
       }
     </div>
     <label class="currency">

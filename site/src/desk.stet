@@ -23,6 +23,7 @@ var history = History<Waitlist>.new(max_steps: 200)
 live saved = storage.slot("waitlist", example(@opened_on), on.outside_change: @history.clear())
 
 pub live list = @saved.value
+pub live is_example = @saved.found is none
 pub live can_undo = @history.can_undo()
 pub live can_redo = @history.can_redo()
 pub live now = Situation { list: @list, today: @today, outlook: @outlook }

@@ -4,7 +4,9 @@ with test_tabs
 
 test "the list outlasts a reload, and its due dates stay where they were" {
   tab = open_tab("/")
+  expect tab.is_visible("Example list")
   tab.click("Remove Ben")
+  expect not tab.is_visible("Example list")
   wait(48h)
   tab.reload()
   expect tab.texts(css(".answer h2")) == ["Nadia can expect a turn in 88 days."]

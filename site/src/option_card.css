@@ -34,3 +34,9 @@ figcaption { margin: 0; font-size: 0.75rem; text-align: center; color: var(--mut
 .line { position: absolute; inset-inline: 0; border-top: 1.5px dashed var(--stamp-blue) }
 
 .settings { display: grid; gap: 0.4rem; align-content: start; padding-top: 0.75rem; border-top: 1px solid var(--border); font-size: 0.85rem }
+
+@container (34rem <= width < 46rem) {
+  .option { grid-row: auto; grid-template: auto 1fr auto / 1fr 1fr; gap: 0.6rem 1.5rem }
+  figure { grid-area: 1 / 2 / span 2 }
+  .settings { grid-column: 1 / -1; grid-template-columns: 1fr 1fr; column-gap: 1.5rem; align-items: center }
+}

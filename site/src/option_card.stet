@@ -6,7 +6,7 @@ import ./options { Lever, Option, cost }
 import ./setting { Setting }
 import ./words
 
-pub view OptionCard(option: Option, is_cheaper: Bool) {
+pub view OptionCard(option: Option, is_cheaper: Bool, tallest: Int) {
   <article class="option {option.lever.name}" aria-label={title(option.lever)}>
     <h3>
       match option.lever {
@@ -19,7 +19,7 @@ pub view OptionCard(option: Option, is_cheaper: Bool) {
     <div>
       <Verdict option={option} is_cheaper={is_cheaper}/>
     </div>
-    <Ladder option={option}/>
+    <Ladder option={option} tallest={tallest}/>
     <div class="settings"><Settings lever={option.lever}/></div>
   </article>
 }
@@ -85,17 +85,14 @@ fn shortfall(option: Option) -> Text {
   }
 
   best = option.rungs.last() else panic("a ladder always has a rung")
-  wait = best.wait else return "Shorter loans can't make up for too few of them."
+  wait = best.wait else return "There aren't enough loans left, however short they are."
   if best.steps == 0 { return "Loans are already as short as you allow." }
   "Even {amount(option.lever, best.steps)} leave a wait of {words.days(wait)}."
 }
 
 // A bar for the wait at each amount, with a line across them at the target.
-view Ladder(option: Option) {
-  // The three cards share a scale, since each begins with the wait as it stands.
-  live tallest = max(option.rungs.filter_map(rung => rung.wait).max() else 0, 1)
-
-  fn height(days: Int) -> F64 { F64(days) * 100.0 / F64(@tallest) }
+view Ladder(option: Option, tallest: Int) {
+  fn height(days: Int) -> F64 { F64(days) * 100.0 / F64(tallest) }
 
   <figure>
     <div class="ladder">
@@ -105,7 +102,7 @@ view Ladder(option: Option) {
           class.meets={desk.goal.is_met_by(rung.wait)}
           class.needed={rung.steps == option.needed}
           class.never={rung.wait is none}
-          style.height="{height(rung.wait else @tallest)}%"
+          style.height="{height(rung.wait else tallest)}%"
         >
           <span class="wait">
             if rung.wait is some(days) { "{days}" } else { "never" }
@@ -119,7 +116,7 @@ view Ladder(option: Option) {
           </span>
         </div>
       }
-      if 0 <= desk.goal.days <= @tallest {
+      if 0 <= desk.goal.days <= tallest {
         <div class="line" style.bottom="{height(desk.goal.days)}%"></div>
       }
     </div>

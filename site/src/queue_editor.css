@@ -2,7 +2,7 @@
 .count input { width: 5.5rem }
 
 .queue { max-height: max(14rem, 100dvh - 26rem); overflow-y: auto; gap: 0 }
-.queue :global(li) { padding: 0; gap: 0; border: 0; border-bottom: 1px solid var(--border); border-radius: 0; box-shadow: none }
+.queue :global(li) { padding: 0; gap: 0; border: 0; border-bottom: 1px solid var(--border); border-radius: 0; background: var(--panel); box-shadow: none }
 
 .reader { display: flex; flex: 1; gap: 0.25rem; align-items: center; min-width: 0 }
 .place { min-width: 1.4rem; text-align: end; color: var(--muted-foreground); font-variant-numeric: tabular-nums }

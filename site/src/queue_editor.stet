@@ -49,7 +49,7 @@ fn place_of(reader: Reader) -> Size {
 view ReaderRow(reader: Reader) {
   live place = place_of(reader)
 
-  <div class="reader" class.chosen={@place == desk.place}>
+  <div id="reader-{reader.id}" class="reader" class.chosen={@place == desk.place}>
     <span class="place">"{@place + 1}"</span>
     <input
       aria-label="Name of the {words.ordinal(@place)} reader"
@@ -68,6 +68,14 @@ view ReaderRow(reader: Reader) {
   </div>
 }
 
+action show_the_back_of_the_queue() {
+  restart if running
+
+  await next_draw()
+  last = desk.list.readers.last() else return
+  Window.scroll_into_view("reader-{last.id}")
+}
+
 view AddReaders() {
   var typed = ""
   live names: List<Text> =
@@ -79,6 +87,7 @@ view AddReaders() {
     if joining.size > @room { return }
     desk.change(list => list.add_readers(joining))
     @typed = ""
+    show_the_back_of_the_queue()
   }
 
   <form class="add" on.submit={add()}>

@@ -86,7 +86,7 @@
 .bar .pickup { left: 0 }
 .bar .overdue { right: 0 }
 
-.pickup { background-image: linear-gradient(#0002, #0002) }
+.pickup { --shade: color-mix(in srgb, var(--ink) 30%, transparent); background-image: linear-gradient(var(--shade), var(--shade)) }
 .overdue { background-image: repeating-linear-gradient(120deg, transparent 0 3px, color-mix(in srgb, var(--ink) 45%, transparent) 3px 4.5px) }
 
 .expired {

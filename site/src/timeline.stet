@@ -96,7 +96,7 @@ fn tick_label(tick: Tick) -> Text {
   match tick.marks {
     :week => words.date(desk.today, tick.day, style: :month_and_day)
     :month => words.date(desk.today, tick.day, style: :short_month)
-    :year => words.date(desk.today, tick.day, style: :month_and_year)
+    :year(number) => "{number}"
   }
 }
 
