@@ -33,6 +33,33 @@ pub proof fn no_copy_is_lent_twice_at_once(now: Situation, plan: Plan) {
   }
 }
 
+// Only the early outlook counts on anybody giving up a copy before it's due.
+pub proof fn no_loan_is_cut_short(now: Situation, plan: Plan) {
+  require now.outlook != :early
+  claim every loan in now.loans(plan) {
+    loan.to - loan.from >= now.list.terms.loan_days - plan.days_cut
+  }
+
+  claim every loan in now.loans(plan) {
+    if now.list.holdings.get(loan.lane) is some(holding) and holding.due is some(due) {
+      now.today.day_number() + loan.from >= due.day_number()
+    }
+  }
+}
+
+// Nobody is told that their turn will never come while the library owns a print copy.
+pub proof fn a_print_copy_reaches_everyone(now: Situation, plan: Plan, lane: Size, place: Size) {
+  require lane < now.list.holdings.size and now.list.holdings[lane].format is :print
+  require place <= now.list.readers.size
+  claim now.wait(plan, place) is not none
+
+  spec supplies = now.supplies(plan)
+  spec day = supplies[lane].free_on + place * supplies[lane].turnaround
+  prove loans_by(supplies[lane], day) == place + 1
+  prove capacity(supplies, day) > place
+  prove now.wait(plan, place) is some(days) and days <= day
+}
+
 pub proof fn no_license_is_overused(now: Situation, plan: Plan, lane: Size) {
   spec times_lent = now.loans(plan).count(loan => loan.lane == lane)
   claim if now.list.holdings.get(lane) is some(holding) and holding.format is :electronic(allowed) {
