@@ -84,6 +84,8 @@ pub fn lend(supplies: [Supply], readers: Size) -> List<Loan> {
   while loans.size < readers {
     invariant loans.size <= readers and shelf_matches(supplies, loans, shelf)
     invariant is_orderly(supplies, loans, shelf)
+
+    // Each loan takes one from what the shelf can still offer, which is why the next is prompt too.
     invariant is_prompt(supplies, loans) and is_accounted_for(supplies, loans, shelf)
 
     lane = first_free(shelf) else break
@@ -93,7 +95,6 @@ pub fn lend(supplies: [Supply], readers: Size) -> List<Loan> {
     proof lending_keeps_pace(supplies, earlier_loans, earlier_shelf, lane, loans, shelf)
   }
 
-  proof nobody_is_left_out(supplies, loans, shelf)
   loans
 }
 

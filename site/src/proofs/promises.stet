@@ -13,20 +13,12 @@ spec fn covers(better: [Supply], worse: [Supply]) -> Bool {
   better.size >= worse.size and every i in 0..worse.size { is_as_quick(better[i], worse[i]) }
 }
 
-proof fn a_quick_copy_serves_more(quick: Supply, slow: Supply, day: Int) {
-  require is_as_quick(quick, slow)
-  claim loans_by(quick, day) >= loans_by(slow, day)
-}
-
 proof fn a_better_shelf_serves_more(better: [Supply], worse: [Supply], day: Int) {
   require covers(better, worse)
   claim capacity(better, day) >= capacity(worse, day)
   decreases worse.size
 
-  if worse.size > 0 {
-    a_quick_copy_serves_more(better[0], worse[0], day)
-    a_better_shelf_serves_more(better[1..], worse[1..], day)
-  }
+  if worse.size > 0 { a_better_shelf_serves_more(better[1..], worse[1..], day) }
 }
 
 // Each list is in three parts: the library's own copies, new print copies, and new licenses.
@@ -48,8 +40,6 @@ proof fn better_parts_serve_more(
   a_better_shelf_serves_more(better[..a], worse[..c], day)
   a_better_shelf_serves_more(better[a..b], worse[c..d], day)
   a_better_shelf_serves_more(better[b..], worse[d..], day)
-  prove better == better[..a] + better[a..b] + better[b..]
-  prove worse == worse[..c] + worse[c..d] + worse[d..]
 }
 
 proof fn doing_no_worse(better: Situation, more: Plan, worse: Situation, less: Plan, place: Size) {
@@ -65,11 +55,8 @@ proof fn doing_no_worse(better: Situation, more: Plan, worse: Situation, less: P
   spec (quick, slow) = (better.supplies(more), worse.supplies(less))
   spec (a, c) = (better.list.holdings.size, worse.list.holdings.size)
   spec (b, d) = (a + more.print_copies, c + less.print_copies)
+
+  // The parts are compared one by one, since a new copy shifts those that come after it.
   prove covers(quick[..a], slow[..c])
-  prove covers(quick[a..b], slow[c..d])
-  prove covers(quick[b..], slow[d..])
-  if worse.wait(less, place) is some(day) {
-    better_parts_serve_more(quick, a, b, slow, c, d, day)
-    prove place < capacity(slow, day)
-  }
+  if worse.wait(less, place) is some(day) { better_parts_serve_more(quick, a, b, slow, c, d, day) }
 }

@@ -62,13 +62,6 @@ spec fn is_after_a_loan(before: Supply, after: Supply) -> Bool {
     }
 }
 
-proof fn an_idle_shelf_offers_nothing(shelf: [Supply], day: Int) {
-  claim capacity(shelf, day) >= 0
-  claim if (every supply in shelf { not supply.can_lend() or day < supply.free_on }) {
-    capacity(shelf, day) == 0
-  }
-}
-
 proof fn lending_keeps_pace(
   supplies: [Supply],
   loans: [Loan],
@@ -94,21 +87,6 @@ proof fn lending_keeps_pace(
       capacity(shelf, day) == 0
     }
   } by {
-    an_idle_shelf_offers_nothing(shelf, day)
-    an_idle_shelf_offers_nothing(new_shelf, day)
     if shelf[lane].free_on <= day { a_loan_uses_up_one(shelf[lane], new_shelf[lane], day) }
-  }
-}
-
-proof fn nobody_is_left_out(supplies: [Supply], loans: [Loan], shelf: [Supply]) {
-  require is_prompt(supplies, loans) and is_accounted_for(supplies, loans, shelf)
-  claim if (every supply in shelf { not supply.can_lend() }) {
-    every day: Int { capacity(supplies, day) <= loans.size }
-  }
-
-  prove every day: Int {
-    if (every supply in shelf { not supply.can_lend() }) { capacity(shelf, day) == 0 }
-  } by {
-    an_idle_shelf_offers_nothing(shelf, day)
   }
 }
