@@ -72,7 +72,8 @@ fn standing() -> Text {
   wait = desk.wait else return "{desk.name} has no turn coming without another copy."
   outlook = "on the {desk.outlook.name} outlook"
   if wait > desk.goal.days {
-    return "{desk.name} misses the target by {words.days(wait - desk.goal.days)} {outlook}. Here is what each change would do by itself."
+    miss = "{desk.name} misses the target by {words.days(wait - desk.goal.days)} {outlook}."
+    return "{miss} Here is what each change would do by itself."
   }
 
   "{desk.name} already meets the target {outlook}, and so does everyone ahead."

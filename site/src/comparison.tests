@@ -94,3 +94,19 @@ test "a library with no copies is told what to buy" {
   expect tab.texts(css(".licenses .outcome")) == ["Apr 12, 2027, instead of never"]
   expect tab.texts(css(".licenses .rung .wait")) == ["never", "42", "21", "0", "0"]
 }
+
+test "a turn on the very day of the target meets it" {
+  tab = open_tab("/")
+  enter(tab, "Target in days", "98")
+  expect tab.has_text(css(".standing"), "Nadia already meets the target")
+}
+
+test "the bars and the target's line are drawn to one scale" {
+  tab = open_tab("/")
+  tab.resize(1440, 900)
+  longest = tab.bounding_box(css(".licenses .rung:first-child"))
+  (floor, day) = (longest.y + longest.height, longest.height / 98.0)
+  line = tab.bounding_box(css(".print_copies .line"))
+  expect ((floor - line.y - line.height) / day).round() == 42.0
+  expect (tab.bounding_box(css(".print_copies .rung.needed")).height / day).round() == 36.0
+}

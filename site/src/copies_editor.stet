@@ -33,7 +33,8 @@ pub view CopiesEditor() {
       </button>
     </div>
     <small class="muted">
-      "Leave the date blank for a copy that's in. A license is an electronic copy, and its loans left don't include the one it's on now."
+      "Leave the date blank for a copy that's in. "
+      "A license is an electronic copy, and its loans left don't include the one it's on now."
     </small>
   </div>
 }

@@ -67,3 +67,17 @@ test "the page still works when nothing can be saved" {
   expect tab.count(css(".bar")) == 13
   expect tab.has_text(css("#notices"), "save")
 }
+
+test "a plan for one book isn't carried over to the next" {
+  tab = open_tab("/")
+  tab.click("One more license")
+  tab.click("Start a new list")
+  expect tab.texts(css(".stepper span")) == ["+0 print", "+0 licenses", "21-day loans"]
+}
+
+test "an entry that changes nothing leaves nothing to undo" {
+  tab = open_tab("/")
+  tab.type("Name of the 2nd reader", "Ben ")
+  tab.press("enter")
+  expect tab.is_disabled("Undo")
+}

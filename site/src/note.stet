@@ -16,5 +16,6 @@ fn prospects(now: Situation, place: Size) -> Text {
 
   expected = "We expect a copy to be ready around {words.date(now.today, typical)}."
   if early == late { return expected }
-  "{expected} Depending on when others return it, that could be any time from {words.date(now.today, early)} to {words.date(now.today, late)}."
+  range = "from {words.date(now.today, early)} to {words.date(now.today, late)}"
+  "{expected} Depending on when others return it, that could be any time {range}."
 }

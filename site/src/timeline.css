@@ -54,6 +54,7 @@
 /* Each loan is an arrow that points into the next one. */
 .bar, .busy {
   --point: 7px;
+  --overlap: 4px;
   position: absolute;
   display: flex;
   align-items: center;
@@ -61,7 +62,7 @@
   height: calc(var(--lane) - 12px);
   min-height: 0;
   margin-top: 6px;
-  padding: 0 4px 0 0;
+  padding: 0 var(--overlap) 0 0;
   border: 0;
   border-radius: 0;
   white-space: nowrap;
@@ -84,7 +85,7 @@
 .bar[aria-pressed="true"] { --wash: var(--stamp-red); --ink: var(--panel); z-index: 1; color: var(--panel); font-weight: 600 }
 .bar i { position: absolute; inset-block: 0 }
 .bar .pickup { left: 0 }
-.bar .overdue { right: 0 }
+.bar .overdue { right: var(--overlap) }
 
 .pickup { --shade: color-mix(in srgb, var(--ink) 30%, transparent); background-image: linear-gradient(var(--shade), var(--shade)) }
 .overdue { background-image: repeating-linear-gradient(120deg, transparent 0 3px, color-mix(in srgb, var(--ink) 45%, transparent) 3px 4.5px) }

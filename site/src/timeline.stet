@@ -133,13 +133,15 @@ view LaneName(lane: Lane) {
 }
 
 view Track(lane: Lane) {
+  arrival = if lane.is_new { "Delivered" } else { "Expected back" }
+
   <div class="track">
     if lane.free_on > 0 {
       <div
         class="busy"
         class.on-order={lane.is_new}
         style.width="{across(lane.free_on)}%"
-        data-tip="{if lane.is_new { "Delivered" } else { "Expected back" }} {words.date(desk.today, lane.free_on)}"
+        data-tip="{arrival} {words.date(desk.today, lane.free_on)}"
       >
         <span>
           if lane.is_new { "On order" } else { "On loan" }

@@ -1,5 +1,5 @@
 // The top of app.tests says when the example's copies come free.
-import test_tabs { css, open_tab, wait }
+import test_tabs { BrowserTab, css, open_tab, wait }
 
 with test_tabs
 
@@ -49,4 +49,33 @@ test "bars, months, the target and the shaded range are drawn to one scale" {
 
   lane = tab.bounding_box(css(".lane-name", text: "Print 3"))
   expect lane.y < bar.y and bar.y + bar.height < lane.y + lane.height
+}
+
+// The first and last days that a part of the chart covers, going by where June 1, day 92, is drawn.
+// An arrow's tip reaches a few pixels into the next loan, and isn't counted.
+fn days_covered(tab: BrowserTab, part: Str, tip: F64 = 0.0) -> (F64, F64) {
+  left = tab.bounding_box(css(".field")).x
+  day = (tab.bounding_box(css(".tick", text: "Jun")).x - left) / 92.0
+  box = tab.bounding_box(css(part))
+  (((box.x - left) / day).round(), ((box.x + box.width - tip - left) / day).round())
+}
+
+test "a bar's parts, the present loans and a license's end are where their dates are" {
+  tab = open_tab("/")
+  tab.resize(1920, 1080)
+  wait(1s)
+  expect days_covered(tab, ".bar[aria-pressed=true] .pickup") == (98.0, 100.0)
+  expect days_covered(tab, ".bar[aria-pressed=true] .overdue") == (121.0, 124.0)
+  expect days_covered(tab, ".track:has(.expired) .busy", tip: 4.0) == (0.0, 7.0)
+  expect days_covered(tab, ".expired").0 == 49.0
+}
+
+// A new license serves four readers by then, so Nadia has the eighth print loan: day 52, 64 or 76.
+// On the early outlook she waits for day 60, when the license serves its fourth.
+test "the shaded range follows the plan that's being tried" {
+  tab = open_tab("/")
+  tab.resize(1920, 1080)
+  tab.click("One more license")
+  wait(1s)
+  expect days_covered(tab, ".field .range") == (60.0, 76.0)
 }

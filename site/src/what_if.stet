@@ -25,7 +25,7 @@ pub view WhatIf() {
       }
     </div>
     <p role="status">
-      if @plan == Plan {} { "Try a change, and watch the line move up." } else { <Result/> }
+      if @plan == Plan {} { "Try a change, and watch the queue move up." } else { <Result/> }
     </p>
   </div>
 }
