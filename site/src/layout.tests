@@ -1,0 +1,59 @@
+// What has to hold of the page's layout, whatever the window and the list. These run in Chromium.
+import json
+import test_tabs { BrowserTab, css, open_blank_tab }
+import ./samples { queue_of }
+import ./waitlist { Format, Holding, QueueSize, Waitlist }
+
+with test_tabs
+
+fn open_list(list: Waitlist) -> BrowserTab {
+  tab = open_blank_tab()
+  tab.store(:local, "waitlist", json.encode(list))
+  tab.visit("/")
+  tab
+}
+
+// Every third copy is a license, whose row has one more field.
+fn list_of(readers: QueueSize, copies: Size) -> Waitlist {
+  holdings = List.filled_by(copies, id => {
+    format: Format = if id % 3 == 2 { :electronic(2) } else { :print }
+    Holding { id, format }
+  })
+
+  Waitlist { readers: queue_of(readers), holdings }
+}
+
+fn control_heights(tab: BrowserTab) -> List<F64> {
+  tab.bounding_boxes(css(".entries :is([role=tablist], button, input, textarea)"))
+    .map(box => box.height.round())
+}
+
+// This fails unless the mouse can get to the control's top and to its bottom.
+fn point_at_both_edges(tab: BrowserTab, control: Str) {
+  box = tab.bounding_box(control)
+  for y in [2.0, box.height - 2.0] { tab.point_at(control, box.width / 2.0, y) }
+}
+
+// A window that's taller than any list shows what size each control is meant to be. 960 is the
+// narrowest in which the entries are beside the results.
+test "every tab, field and button of the entries is whole and within the mouse's reach" {
+  set_time_limit(120s)
+  (readers, copies, width) = each((0, 0, 960), (14, 4, 1366), (60, 30, 1920), (60, 30, 320))
+  tab = open_list(list_of(readers, copies))
+  for (section, last_control) in [
+    ("Copies ({copies})", "Add a license"),
+    ("Loans", "Time to pick up"),
+    ("Queue ({readers})", "Names to add"),
+  ] {
+    tab.resize(width, 5000)
+    tab.click(section)
+    whole = control_heights(tab)
+    for height in [1080, 650, 200] {
+      tab.resize(width, height)
+      expect control_heights(tab) == whole
+      point_at_both_edges(tab, last_control)
+      for at in 1..=3 { point_at_both_edges(tab, css("[role=tab]:nth-child({at})")) }
+      expect not tab.overflows_horizontally(css(".entries, [role=tablist]"))
+    }
+  }
+}
