@@ -40,6 +40,8 @@ h2, h3 { font-family: var(--font-heading) }
 @media (width >= 60rem) {
   .workspace { grid-template: auto 1fr / 21rem minmax(0, 1fr) }
   .entries { grid-area: 1 / 1 / span 2; position: sticky; top: 1rem; align-self: start; max-height: calc(100dvh - 2rem); overflow-y: auto }
+  /* What doesn't fit is scrolled to. A stack would otherwise squeeze its parts to make room. */
+  .entries > * { flex-shrink: 0 }
 }
 
 @media (width < 40rem) {
