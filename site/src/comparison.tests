@@ -110,3 +110,19 @@ test "the bars and the target's line are drawn to one scale" {
   expect ((floor - line.y - line.height) / day).round() == 42.0
   expect (tab.bounding_box(css(".print_copies .rung.needed")).height / day).round() == 36.0
 }
+
+test "the amounts under the bars stand apart for the longest queue" {
+  set_time_limit(120s)
+  tab = open_tab("/")
+  tab.resize(1280, 800)
+  enter(tab, "Readers waiting", "500")
+  expect amounts(tab)[..2] == ["247 more copies", "165 more licenses"]
+  for (card, needed) in [(".print_copies", "+247"), (".licenses", "+165")] {
+    labels = css("{card} .rung .steps")
+    expect tab.texts(labels)[0] == "+0" and tab.texts(labels).has(needed)
+    boxes = tab.bounding_boxes(labels)
+    for at in 1..boxes.size {
+      expect boxes[at].x - boxes[at - 1].x - boxes[at - 1].width >= 6.0
+    }
+  }
+}
