@@ -1,8 +1,9 @@
 // What has to hold of the page's layout, whatever the window and the list. These run in Chromium.
 import json
 import test_tabs { BrowserTab, css, open_blank_tab }
+import time { Date }
 import ./samples { queue_of }
-import ./waitlist { Format, Holding, QueueSize, Waitlist }
+import ./waitlist { Format, Holding, QueueSize, Terms, Waitlist }
 
 with test_tabs
 
@@ -54,6 +55,47 @@ test "every tab, field and button of the entries is whole and within the mouse's
       point_at_both_edges(tab, last_control)
       for at in 1..=3 { point_at_both_edges(tab, css("[role=tab]:nth-child({at})")) }
       expect not tab.overflows_horizontally(css(".entries, [role=tablist]"))
+    }
+  }
+}
+
+// The least room between one of these elements and the next, in pixels across.
+fn least_gap(tab: BrowserTab, target: Str) -> F64 {
+  boxes = tab.bounding_boxes(target)
+  var least = 1000.0
+  for at in 1..boxes.size {
+    least = min(least, boxes[at].x - boxes[at - 1].x - boxes[at - 1].width)
+  }
+
+  least
+}
+
+// Between them, these have each length of amount, of loan and of wait on their bars.
+fn lists_with_long_labels() -> List<Waitlist> {
+  slowest = Terms { loan_days: 365, lateness: 365, pickup_days: 365 }
+  far_off = Holding { id: 0, format: :print, due: Date.of(9999, 12, 31) }
+  [
+    list_of(26, 2),
+    list_of(86, 2),
+    list_of(250, 1),
+    Waitlist { ..list_of(4, 2), terms: Terms { loan_days: 365 }, target: :within(300) },
+    Waitlist { ..list_of(30, 1), terms: slowest },
+    Waitlist { ..list_of(120, 1), terms: slowest, target: :within(9999) },
+    list_of(3, 0),
+    Waitlist { ..list_of(3, 0), holdings: [far_off] },
+  ]
+}
+
+// The cards are at their narrowest in a window of 784, where three first fit side by side. A wait's
+// box includes its padding.
+test "no number on a card's bars runs into the next" {
+  set_time_limit(120s)
+  tab = open_list(lists_with_long_labels()[each(0..8)])
+  for width in [320, 568, 784, 1280] {
+    tab.resize(width, 800)
+    for card in [".print_copies", ".licenses", ".shorter_loans"] {
+      expect least_gap(tab, css("{card} .rung .steps")) >= 6.0
+      expect least_gap(tab, css("{card} .rung .wait")) >= 0.0
     }
   }
 }
