@@ -15,7 +15,7 @@ The page opens on an example. Change that, or press **Start a new list**.
 
 1. Enter the **queue** as a count or as names, the **copies** with their due dates, and the terms of the **loans**. A field takes effect when you press Enter or leave it. Each change is saved, and can be undone until the page is reloaded or another tab changes the list.
 2. Choose a reader by the slider, the chart or the table. The card gives their early, typical and late dates, and copies a note to send them. The slider's last stop is someone who joins today.
-3. Set a target, in days or as a date. Three cards say how many print copies or licenses would meet it, or how short the loans would have to be. **What if** tries any mix of those on the chart, without changing the list.
+3. Set a target, in days or as a date. Three cards say how many print copies or licenses would meet it, or how short the loans would have to be. Their bars show the wait at a few amounts, and at fewer when the numbers are long, but always for no change and for the amount that's needed. **What if** tries any mix of those on the chart, without changing the list.
 
 ## Open questions
 
@@ -54,6 +54,7 @@ The proofs cover calculations that finish. That none of them panics is only test
 - **All that the page shows:** the dates, prices, chart, bars, table and note. Page tests read those back, and compare them with answers that were worked out by hand.
 - Editing, saving, undo, two tabs at once, a change of date overnight, and the fit on a phone.
 - That the Queue, Copies and Loans tabs, and the controls under them, keep their height and can be scrolled to, however short the window or long the list.
+- That the amounts under a card's bars are at least 6 pixels apart, and the waits above them don't overlap.
 
 ## The code
 
@@ -61,7 +62,7 @@ It's all in site/src, with each file's tests and styles beside it.
 
 | | |
 |-|-|
-| Rules | `waitlist` is what's entered, `forecast` turns that into days, `schedule` lends the copies, `options` compares the changes, and `chart` lays out the drawing. `promises` states the rules, with its lemmas in proofs/ |
+| Rules | `waitlist` is what's entered, `forecast` turns that into days, `schedule` lends the copies, `options` compares the changes, `chart` lays out the drawing, and `ladder` chooses a card's bars. `promises` states the rules, with its lemmas in proofs/ |
 | State | `desk` |
 | Views | `app`, `answer`, `entries` and its three editors, `timeline`, `what_if`, `comparison`, `option_card` and `everyone` |
 

@@ -2,6 +2,7 @@
 import icons { Icon }
 import ./desk
 import ./forecast { Extra, Plan, loan_days }
+import ./ladder { amount_label, rungs_to_draw, wait_label }
 import ./options { Lever, Option, cost }
 import ./setting { Setting }
 import ./words
@@ -65,15 +66,11 @@ fn show_on_chart(plan: Plan) {
   Window.scroll_to("timeline")
 }
 
-fn shortened_loan(steps: Extra) -> Int {
-  loan_days(desk.list.terms, Lever.shorter_loans.alone(steps))
-}
-
 fn amount(lever: Lever, steps: Extra) -> Text {
   match lever {
     :print_copies => steps.with_noun("more copy", "more copies")
     :licenses => steps.with_noun("more license", "more licenses")
-    :shorter_loans => "{shortened_loan(steps)}-day loans"
+    :shorter_loans => "{loan_days(desk.list.terms, lever.alone(steps))}-day loans"
   }
 }
 
@@ -90,13 +87,13 @@ fn shortfall(option: Option) -> Text {
   "Even {amount(option.lever, best.steps)} leave a wait of {words.days(wait)}."
 }
 
-// A bar for the wait at each amount, with a line across them at the target.
+// A bar for the wait at each amount that there's room for, with a line across them at the target.
 view Ladder(option: Option, tallest: Int) {
   fn height(days: Int) -> F64 { F64(days) * 100.0 / F64(tallest) }
 
   <figure>
     <div class="ladder">
-      for rung in option.rungs key rung.steps {
+      for rung in rungs_to_draw(option, desk.list.terms) key rung.steps {
         <div
           class="rung"
           class.meets={desk.goal.is_met_by(rung.wait)}
@@ -104,16 +101,8 @@ view Ladder(option: Option, tallest: Int) {
           class.never={rung.wait is none}
           style.height="{height(rung.wait else tallest)}%"
         >
-          <span class="wait">
-            if rung.wait is some(days) { "{days}" } else { "never" }
-          </span>
-          <span class="steps">
-            if option.lever is :shorter_loans {
-              "{shortened_loan(rung.steps)}"
-            } else {
-              "+{rung.steps}"
-            }
-          </span>
+          <span class="wait">{wait_label(rung.wait)}</span>
+          <span class="steps">{amount_label(option.lever, rung.steps, desk.list.terms)}</span>
         </div>
       }
       if 0 <= desk.goal.days <= tallest {
