@@ -13,7 +13,7 @@ It's written in Stet, whose pages are experimental. It has only been tried in Ch
 
 The page opens on an example. Change that, or press **Start a new list**.
 
-1. Enter the **queue** as a count or as names, the **copies** with their due dates, and the terms of the **loans**. A field takes effect when you press Enter or leave it. Each change is saved, and can be undone until the page is reloaded or another tab changes the list.
+1. Enter the **queue** as a count or as names, the **copies** with their due dates, and the terms of the **loans**. A field takes effect when you press Enter or leave it. A number that's refused changes nothing, and a notice says what would do: a price has at most two decimal places, and other numbers are whole. Each change is saved, and can be undone until the page is reloaded or another tab changes the list.
 2. Choose a reader by the slider, the chart or the table. The card gives their early, typical and late dates, and copies a note to send them. The slider's last stop is someone who joins today.
 3. Set a target, in days or as a date. Three cards say how many print copies or licenses would meet it, or how short the loans would have to be. Their bars show the wait at a few amounts, and at fewer when the numbers are long, but always for no change and for the amount that's needed. **What if** tries any mix of those on the chart, without changing the list.
 
@@ -55,10 +55,11 @@ The proofs cover calculations that finish. That none of them panics is only test
 - Editing, saving, undo, two tabs at once, a change of date overnight, and the fit on a phone.
 - That the Queue, Copies and Loans tabs, and the controls under them, keep their height and can be scrolled to, however short the window or long the list.
 - That the amounts under a card's bars are at least 6 pixels apart, and the waits above them don't overlap.
+- What each field says of a number that it refuses.
 
 ## The code
 
-It's all in site/src, with each file's tests and styles beside it.
+It's in site/src, with each file's tests and styles beside it. [site/catalogs/en.json](site/catalogs/en.json) rewords Stet's notices for a number that the browser accepts and a field doesn't.
 
 | | |
 |-|-|
