@@ -53,7 +53,7 @@ The proofs cover calculations that finish. That none of them panics is only test
 - **Just how many days a loan takes,** from its lateness and pickup time. The typical dates are compared with a desk that's simulated a day at a time, and random mixes of early and late returns have to land between the early and late dates.
 - **All that the page shows:** the dates, prices, chart, bars, table and note. Page tests read those back, and compare them with answers that were worked out by hand.
 - Editing, saving, undo, two tabs at once, a change of date overnight, and the fit on a phone.
-- That the Queue, Copies and Loans tabs, and the controls under them, keep their height and can be scrolled to, however short the window or long the list.
+- That the Queue, Copies and Loans tabs, and the controls under them, keep their height and can be scrolled to, with long lists and in windows down to 200 pixels high.
 - That the amounts under a card's bars are at least 6 pixels apart, and the waits above them don't overlap.
 - What each field says of a number that it refuses.
 
