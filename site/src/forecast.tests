@@ -1,5 +1,6 @@
 import sim
-import ./samples { license, print_copy, queue_of, today }
+import ./samples { in_days, license, print_copy, queue_of, today }
+import ./waitlist { Offers }
 
 // The default terms are 21-day loans that are picked up in 2 days, and are 3 days late, give or
 // take 4. So a print copy goes round in 22, 26 or 30 days, and an electronic one in 20, 21 or 21.
@@ -49,32 +50,59 @@ test "a reader keeps a copy for at least a day" {
 }
 
 type Few = Int where 0 <= it <= 12
-data Sketch { due_in: Few, loans_left: Few? }
+type Offset = Int where -12 <= it <= 12
+
+// A copy with no `due_in` is on the shelf, and one with no `loans_left` is in print.
+data Sketch { due_in: Offset?, loans_left: Few? }
+
+// A library, and the changes that it's trying. The numbers are small so that loans often tie.
+data Library {
+  copies: List<Sketch>,
+  terms: Terms,
+  readers: Few,
+  new_print_copies: Few,
+  delivery_days: Few,
+  new_licenses: Few,
+  license_loans: Few,
+  days_cut: Few,
+} where @license_loans >= 1
+
+data DeskCopy { is_print: Bool, back_on: Int, loans_left: Int }
 
 // This walks through the calendar a day at a time, as a circulation desk would, and shares no code
-// with the forecast. Each loan comes back as many days late as `days_late` says.
-fn waits_at_the_desk(
-  copies: [Sketch],
-  terms: Terms,
-  readers: Int,
-  days_late: fn() -> Int,
-) -> List<Int> {
-  var back_on = List<Int>(), loans_left = List<Int>(), served = List<Int>(), day = 0
-  for sketch in copies {
-    late = days_late()
-    back_on.push(sketch.due_in + if sketch.loans_left is none or late < 0 { late } else { 0 })
-    loans_left.push(sketch.loans_left else readers)
+// with the forecast. Each loan comes back as many days late as `days_late` says. It serves the
+// queue, and then one reader who joins today.
+fn loans_at_the_desk(library: Library, days_late: fn() -> Int) -> List<Loan> {
+  (terms, readers) = (library.terms, library.readers + 1)
+  var copies = List<DeskCopy>()
+  for sketch in library.copies {
+    (is_print, late) = (sketch.loans_left is none, days_late())
+    back_on = match sketch.due_in {
+      none => 0
+      some(days) => (if days < 0 { 0 } else { days }) + if is_print or late < 0 { late } else { 0 }
+    }
+
+    copies.push(DeskCopy { is_print, back_on, loans_left: sketch.loans_left else readers })
   }
 
-  while served.size < readers and loans_left.any(left => left > 0) {
-    for at, sketch in copies {
-      if back_on[at] > day or loans_left[at] == 0 or served.size == readers { continue }
-      served.push(day)
-      loans_left[at] -= 1
-      kept = max(terms.loan_days + days_late(), 1)
-      is_print = sketch.loans_left is none
-      back_on[at] = day
-        + if is_print { terms.pickup_days + kept } else { min(kept, terms.loan_days) }
+  for _ in 0..library.new_print_copies {
+    copies.push(DeskCopy { is_print: true, back_on: library.delivery_days, loans_left: readers })
+  }
+
+  for _ in 0..library.new_licenses {
+    copies.push(DeskCopy { is_print: false, back_on: 0, loans_left: library.license_loans })
+  }
+
+  length = max(terms.loan_days - library.days_cut, 1)
+  var served = List<Loan>(), day = 0
+  while served.size < readers and copies.any(one => one.loans_left > 0) {
+    for lane in 0..copies.size {
+      edit one = copies[lane]
+      if one.back_on > day or one.loans_left == 0 or served.size == readers { continue }
+      kept = max(length + days_late(), 1)
+      one.back_on = day + if one.is_print { terms.pickup_days + kept } else { min(kept, length) }
+      one.loans_left -= 1
+      served.push(Loan { lane, from: day, to: one.back_on })
     }
 
     day += 1
@@ -83,35 +111,50 @@ fn waits_at_the_desk(
   served
 }
 
-fn forecast_waits(copies: [Sketch], terms: Terms, readers: Few, outlook: Outlook) -> List<Int> {
-  holdings = copies.map(sketch => match sketch.loans_left {
-    some(left) => license(sketch.due_in, left)
-    none => print_copy(sketch.due_in)
+fn forecast_loans(library: Library, outlook: Outlook) -> List<Loan> {
+  holdings = List.filled_by(library.copies.size, id => {
+    sketch = library.copies[id]
+    format: Format = if sketch.loans_left is some(left) { :electronic(left) } else { :print }
+    Holding { id, format, due: sketch.due_in.map(days => in_days(days)) }
   })
 
-  list = Waitlist { holdings, terms, readers: queue_of(readers) }
-  Situation { list, today, outlook }.loans(Plan {}).map(loan => loan.from)
+  offers = Offers { delivery_days: library.delivery_days, license_loans: library.license_loans }
+  list = Waitlist { holdings, terms: library.terms, offers, readers: queue_of(library.readers) }
+  Situation { list, today, outlook }.loans(Plan {
+    print_copies: library.new_print_copies,
+    licenses: library.new_licenses,
+    days_cut: library.days_cut,
+  })
 }
 
-test "the typical estimate is what a desk sees if every loan is typical" (
-  copies: List<Sketch>,
-  terms: Terms,
-  readers: Few,
+// Half of the runs try no changes, since new copies would hide the old ones' later loans.
+fn Library.trying(self, has_plan: Bool) -> Library {
+  if has_plan {
+    self
+  } else {
+    Library { ..self, new_print_copies: 0, new_licenses: 0, days_cut: 0 }
+  }
+}
+
+test "each estimate is what a desk sees if every loan comes back as that outlook says" (
+  drawn: Library,
+  has_plan: Bool,
 ) {
-  seen = waits_at_the_desk(copies, terms, readers + 1, () => terms.lateness)
-  expect forecast_waits(copies, terms, readers, :typical) == seen
+  library = drawn.trying(has_plan)
+  (lateness, spread) = (library.terms.lateness, library.terms.spread)
+  expect forecast_loans(library, :early) == loans_at_the_desk(library, () => lateness - spread)
+  expect forecast_loans(library, :typical) == loans_at_the_desk(library, () => lateness)
+  expect forecast_loans(library, :late) == loans_at_the_desk(library, () => lateness + spread)
 }
 
 test "any mix of early and late returns lands between the early and the late estimates" (
-  copies: List<Sketch>,
-  terms: Terms,
-  readers: Few,
+  drawn: Library,
+  has_plan: Bool,
 ) {
-  earliest = terms.lateness - terms.spread
-  seen =
-    waits_at_the_desk(copies, terms, readers + 1, () => earliest + Sim.below(2 * terms.spread + 1))
-  early = forecast_waits(copies, terms, readers, :early)
-  late = forecast_waits(copies, terms, readers, :late)
+  library = drawn.trying(has_plan)
+  (lateness, spread) = (library.terms.lateness, library.terms.spread)
+  seen = loans_at_the_desk(library, () => lateness - spread + Sim.below(2 * spread + 1))
+  (early, late) = (forecast_loans(library, :early), forecast_loans(library, :late))
   expect early.size == seen.size and late.size == seen.size
-  for place, wait in seen { expect early[place] <= wait <= late[place] }
+  for place, loan in seen { expect early[place].from <= loan.from <= late[place].from }
 }
