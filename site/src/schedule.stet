@@ -66,6 +66,13 @@ pub fn lend(supplies: [Supply], readers: Size) -> List<Loan> {
     }
   }
 
+  // No copy stands idle: a loan begins when its copy is first free, or as an earlier one ends.
+  claim every place, loan in result {
+    loan.from == supplies[loan.lane].free_on or any earlier in 0..place {
+      result[earlier].lane == loan.lane and result[earlier].to == loan.from
+    }
+  }
+
   // No copy exceeds its allowed number of loans.
   claim every lane in 0..supplies.size {
     if supplies[lane].loans_left is some(allowed) {
