@@ -1,6 +1,8 @@
 // Lays out the chart of loans. Positions are in days from today, and the view scales them.
 import time { Date }
 import ./forecast { Outlook, Plan, Situation, days_until, pickup_days, slip }
+import ./schedule { Loan }
+import ./timetable { days_late, each_copy_is_as_entered, first_free_day, format_in, lane_count }
 import ./waitlist { Format }
 
 // Each copy has a lane.
@@ -38,6 +40,16 @@ const widest = 30_000
 
 // Copies are numbered within their format, as in "Print 2" and "License 1".
 pub fn copy_names(formats: [Format]) -> List<Text> {
+  claim result.size == formats.size
+  claim every at, format in formats {
+    result[at]
+      == if format is :print {
+        "Print {formats[..at].count(other => other is :print) + 1}"
+      } else {
+        "License {formats[..at].count(other => other is not :print) + 1}"
+      }
+  }
+
   var printed = 0, licensed = 0, names = List<Text>()
   for format in formats {
     if format is :print { printed += 1 } else { licensed += 1 }
@@ -49,6 +61,49 @@ pub fn copy_names(formats: [Format]) -> List<Text> {
 
 // Draws the loans of the first `readers` places.
 pub fn lay_out(now: Situation, plan: Plan, readers: Size) -> Chart {
+  // The bars are the loans that the dates come from, so all that's proved of those is true of them.
+  spec loans = now.loans(plan)
+  claim result.bars.size == min(readers, loans.size)
+  claim every place, bar in result.bars {
+    bar.place == place
+      and bar.lane == loans[place].lane
+      and bar.from == loans[place].from
+      and bar.to == loans[place].to
+  }
+
+  // Only a print loan has days on the hold shelf or overdue.
+  claim every bar in result.bars {
+    if format_in(now, plan, bar.lane) is :print {
+      bar.pickup_days == now.list.terms.pickup_days
+        and bar.late_days == max(days_late(now.list.terms, now.outlook, :print), 0)
+    } else {
+      bar.pickup_days == 0 and bar.late_days == 0
+    }
+  }
+
+  // Each copy has its own lane.
+  claim result.lanes.size == lane_count(now, plan)
+  claim every at, lane in result.lanes {
+    is_lane_of(now, plan, at, lane) and has_true_expiry(lane, at, result.bars)
+  }
+
+  // No bar falls off the chart, covers the present loan, or is all pickup and lateness.
+  claim every bar in result.bars {
+    bar.lane < result.lanes.size
+      and 0 <= result.lanes[bar.lane].free_on <= bar.from
+      and bar.from + bar.pickup_days + bar.late_days < bar.to <= result.span
+  }
+
+  // The scale also has room for the other outlooks, whose dates are shaded on this one.
+  claim every outlook: Outlook {
+    ends_by(now.seen_as(outlook).loans(plan), readers, result.span)
+  }
+
+  // No bar hides another.
+  claim every later, bar in result.bars {
+    every earlier in result.bars[..later] { earlier.lane != bar.lane or earlier.to <= bar.from }
+  }
+
   formats = now.formats(plan)
   var bars = List<Bar>()
   for place, loan in now.loans(plan) {
@@ -75,7 +130,30 @@ pub fn lay_out(now: Situation, plan: Plan, readers: Size) -> Chart {
   }
 }
 
+spec fn is_lane_of(now: Situation, plan: Plan, at: Size, lane: Lane) -> Bool {
+  lane.format == format_in(now, plan, at)
+    and copy_names(now.formats(plan)).get(at) == lane.name
+    and lane.free_on == first_free_day(now, plan, at)
+    and lane.is_new == (at >= now.list.holdings.size)
+}
+
+// A license is marked as expired just when its bars use up its loans, and where the last one ends.
+spec fn has_true_expiry(lane: Lane, at: Size, bars: [Bar]) -> Bool {
+  own = bars.filter(bar => bar.lane == at)
+  if lane.format is :electronic(allowed) and own.size == allowed {
+    lane.expires_on == some(if allowed == 0 { lane.free_on } else { own[allowed - 1].to })
+  } else {
+    lane.expires_on is none
+  }
+}
+
 fn lanes_for(now: Situation, plan: Plan, bars: [Bar]) -> List<Lane> {
+  claim result.size == lane_count(now, plan)
+  claim every at, lane in result {
+    is_lane_of(now, plan, at, lane) and has_true_expiry(lane, at, bars)
+  }
+
+  proof each_copy_is_as_entered(now, plan)
   (formats, supplies) = (now.formats(plan), now.supplies(plan))
   names = copy_names(formats)
   List.filled_by(formats.size, at => {
@@ -89,15 +167,31 @@ fn lanes_for(now: Situation, plan: Plan, bars: [Bar]) -> List<Lane> {
 
 // The scale covers all three outlooks, so that it holds still while a person compares them.
 fn last_day(now: Situation, plan: Plan, readers: Size) -> Int {
+  claim result >= shortest_span
+  claim every outlook: Outlook { ends_by(now.seen_as(outlook).loans(plan), readers, result) }
+
   var day = shortest_span
-  for outlook in Outlook.all {
+  for at, outlook in Outlook.all {
+    invariant day >= shortest_span
+    invariant every done in Outlook.all[..at] {
+      ends_by(now.seen_as(done).loans(plan), readers, day)
+    }
+
+    spec before = day
     for supply in now.seen_as(outlook).supplies(plan) { day = max(day, supply.free_on) }
     for place, loan in now.seen_as(outlook).loans(plan) {
+      invariant day >= before
+        and ends_by(now.seen_as(outlook).loans(plan), min(place, readers), day)
+
       if place < readers { day = max(day, loan.to) }
     }
   }
 
   day
+}
+
+spec fn ends_by(loans: [Loan], readers: Int, day: Int) -> Bool {
+  every place, loan in loans { place >= readers or loan.to <= day }
 }
 
 // Marks Mondays on a short chart, and otherwise as many firsts of the month as there's room for.
