@@ -21,13 +21,24 @@ pub data Option {
 }
 
 pub fn goal_for(now: Situation, place: Size) -> Goal {
+  claim result.place == place
+  claim match now.list.target {
+    :within(days) => result.days == days
+    :by_date(date) => now.today.day_number() + result.days == date.day_number()
+  }
+
   match now.list.target {
     :within(days) => Goal { place, days }
     :by_date(date) => Goal { place, days: days_until(now.today, date) }
   }
 }
 
-pub fn Goal.is_met_by(self, wait: Int?) -> Bool { wait is some(days) and days <= @days }
+pub fn Goal.is_met_by(self, wait: Int?) -> Bool {
+  // A turn on the target's own day meets it, and one that never comes doesn't.
+  claim if wait is some(days) { result == not (days > @days) } else { not result }
+
+  wait is some(days) and days <= @days
+}
 
 pub fn Lever.steps_in(self, plan: Plan) -> Size {
   match self {
@@ -49,10 +60,22 @@ pub fn Lever.set_in(self, plan: Plan, steps: Extra) -> Plan {
   }
 }
 
-pub fn Lever.alone(self, steps: Extra) -> Plan { @set_in(Plan {}, steps) }
+pub fn Lever.alone(self, steps: Extra) -> Plan {
+  claim result.print_copies == if self is :print_copies { steps } else { 0 }
+  claim result.licenses == if self is :licenses { steps } else { 0 }
+  claim result.days_cut == if self is :shorter_loans { steps } else { 0 }
+
+  @set_in(Plan {}, steps)
+}
 
 // Copies stop at one for each reader, and loans at the shortest that the library allows.
 pub fn Lever.most_steps(self, list: Waitlist) -> Extra {
+  claim if self is :shorter_loans {
+    list.terms.loan_days - result == min(list.terms.loan_days, list.offers.shortest_loan)
+  } else {
+    result == list.readers.size + 1
+  }
+
   if self is :shorter_loans {
     return max(list.terms.loan_days - list.offers.shortest_loan, 0)
   }
@@ -61,6 +84,10 @@ pub fn Lever.most_steps(self, list: Waitlist) -> Extra {
 }
 
 pub fn cost(offers: Offers, plan: Plan) -> Price {
+  // It's exact to the cent, and shorter loans are free.
+  claim result.units
+    == offers.print_price.units * plan.print_copies + offers.license_price.units * plan.licenses
+
   offers.print_price * plan.print_copies + offers.license_price * plan.licenses
 }
 
@@ -90,6 +117,16 @@ pub fn fewest_steps(now: Situation, lever: Lever, goal: Goal) -> Extra? {
 }
 
 pub fn compare(now: Situation, goal: Goal) -> List<Option> {
+  require goal.place <= now.list.readers.size
+
+  // Each lever has one card, whose number is the fewest steps that meet the goal.
+  claim result.size == Lever.all.size
+  claim every at, option in result {
+    option.lever == Lever.all[at] and option.needed == fewest_steps(now, option.lever, goal)
+  }
+
+  claim every option in result { has_true_rungs(now, goal, option) }
+
   Lever.all.map(lever => {
     needed = fewest_steps(now, lever, goal)
     most = lever.most_steps(now.list)
@@ -100,10 +137,47 @@ pub fn compare(now: Situation, goal: Goal) -> List<Option> {
   })
 }
 
+// The rungs rise from no change, by way of the amount that's needed, and each has its real wait.
+// Those for shorter loans go all the way to the shortest, which the card quotes if it falls short.
+pub spec fn has_true_rungs(now: Situation, goal: Goal, option: Option) -> Bool {
+  (lever, rungs) = (option.lever, option.rungs)
+  rungs.size >= 1
+    and rungs[0].steps == 0
+    and is_rising(rungs)
+    and (if option.needed is some(needed) {
+      any rung in rungs { rung.steps == needed }
+    })
+    and (if lever is :shorter_loans { rungs[rungs.size - 1].steps == lever.most_steps(now.list) })
+    and every rung in rungs {
+      rung.steps <= lever.most_steps(now.list)
+        and rung.wait == now.wait(lever.alone(rung.steps), goal.place)
+    }
+}
+
+pub spec fn is_rising(rungs: [Rung]) -> Bool {
+  every later in 0..rungs.size {
+    every earlier in 0..later { rungs[earlier].steps < rungs[later].steps }
+  }
+}
+
 // At most eight amounts, which are evenly spaced apart from `top` and `needed`.
 fn amounts_up_to(top: Extra, needed: Extra) -> List<Extra> {
+  require needed <= top
+  claim 1 <= result.size <= 8
+  claim result[0] == 0 and result.has(needed) and result[result.size - 1] == top
+  claim every later in 0..result.size {
+    every earlier in 0..later { result[earlier] < result[later] }
+  }
+
   var amounts: List<Extra> = [top]
-  for steps in 0..top by max(top.ceil_div(6), 1) { amounts.push(steps) }
+  stride = max(top.ceil_div(6), 1)
+  for steps in 0..top by stride {
+    invariant 1 <= amounts.size <= 7 and amounts[0] == top and steps == (amounts.size - 1) * stride
+    invariant every at in 1..amounts.size { amounts[at] == (at - 1) * stride and amounts[at] < top }
+
+    amounts.push(steps)
+  }
+
   if not amounts.has(needed) { amounts.push(needed) }
   amounts.sorted()
 }
