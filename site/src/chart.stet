@@ -104,6 +104,8 @@ pub fn lay_out(now: Situation, plan: Plan, readers: Size) -> Chart {
     every earlier in result.bars[..later] { earlier.lane != bar.lane or earlier.to <= bar.from }
   }
 
+  claim terminates
+
   formats = now.formats(plan)
   var bars = List<Bar>()
   for place, loan in now.loans(plan) {

@@ -73,6 +73,9 @@ pub fn Situation.formats(self, plan: Plan) -> List<Format> {
 
 // The loans of everyone in line, and then of one more reader who joins today.
 pub fn Situation.loans(self, plan: Plan) -> List<Loan> {
+  claim never panics
+  claim terminates
+
   lend(@supplies(plan), @list.readers.size + 1)
 }
 
@@ -85,6 +88,9 @@ pub fn Situation.wait(self, plan: Plan, place: Size) -> Int? {
   } else {
     result is none
   }
+
+  claim never panics
+  claim terminates
 
   @loans(plan).get(place)?.from
 }

@@ -127,6 +127,8 @@ pub fn compare(now: Situation, goal: Goal) -> List<Option> {
 
   claim every option in result { has_true_rungs(now, goal, option) }
 
+  claim terminates
+
   Lever.all.map(lever => {
     needed = fewest_steps(now, lever, goal)
     most = lever.most_steps(now.list)

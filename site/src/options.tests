@@ -1,4 +1,6 @@
+import time { Date }
 import ./samples { print_copy, queue_of, today }
+import ./waitlist { QueueSize }
 
 // One print copy is back in 8 days and goes round in 26, so the sixth reader waits 138 days.
 const sixth = Situation {
@@ -48,4 +50,22 @@ test "the cheaper purchase goes by the total, and not by the price of one" {
   expect cheaper_purchase(offers, compare(sixth, Goal { place: 5, days: 36 })) == :print_copies
   expect cheaper_purchase(offers, compare(sixth, Goal { place: 5, days: 9 })) is none
   expect cheaper_purchase(offers, compare(sixth, Goal { place: 5, days: 138 })) is none
+}
+
+// The claims say nothing of a call that panics, so this looks for one.
+test "the levers can be compared for any list, date, target and reader" (
+  now: Situation,
+  place: QueueSize,
+) {
+  goal = goal_for(now, min(place, now.list.readers.size))
+  options = compare(now, goal)
+  expect options.map(option => option.lever) == [:print_copies, :licenses, :shorter_loans]
+  expect cheaper_purchase(now.list.offers, options) != :shorter_loans
+}
+
+test "a target at the end of the calendar is met already, with the most readers" {
+  last_day = Date.of(9999, 12, 31) else panic("that's a real date")
+  list = Waitlist { ..sixth.list, readers: queue_of(500), target: :by_date(last_day) }
+  now = Situation { ..sixth, list }
+  expect compare(now, goal_for(now, 500)).map(option => option.needed) == [0, 0, 0]
 }

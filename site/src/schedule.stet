@@ -95,6 +95,11 @@ pub fn lend(supplies: [Supply], readers: Size) -> List<Loan> {
     // Each loan takes one from what the shelf can still offer, which is why the next is prompt too.
     invariant is_prompt(supplies, loans) and is_accounted_for(supplies, loans, shelf)
 
+    // The days can't run away, so counting them never overflows.
+    invariant every at, supply in supplies {
+      shelf[at].free_on <= supply.free_on + loans.size * supply.turnaround
+    }
+
     lane = first_free(shelf) else break
     spec (earlier_loans, earlier_shelf) = (loans, shelf)
     loans.push(Loan { lane, from: shelf[lane].free_on, to: shelf[lane].after_a_loan().free_on })
