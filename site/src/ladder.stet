@@ -1,6 +1,6 @@
 // Labels the bars on a card, and chooses as many of them as those labels leave room for.
 import ./forecast { Extra, loan_days }
-import ./options { Lever, Option, Rung }
+import ./options { Lever, Option, Rung, is_rising }
 import ./waitlist { Terms }
 
 pub fn amount_label(lever: Lever, steps: Extra, terms: Terms) -> Text {
@@ -27,6 +27,11 @@ pub fn rungs_to_draw(option: Option, terms: Terms) -> List<Rung> {
   claim every at, rung in option.rungs {
     if at == 0 or rung.steps == option.needed { result.has(rung) }
   }
+
+  // So is the last. No bar is made up, repeated or out of order.
+  claim if option.rungs.last() is some(last) { result.has(last) }
+  claim every rung in result { option.rungs.has(rung) }
+  claim if is_rising(option.rungs) { is_rising(result) }
 
   room = bars_that_fit(
     option.rungs.map(rung => amount_label(option.lever, rung.steps, terms).size).max() else 0,

@@ -1,0 +1,21 @@
+// Why no number of new copies helps with a target that falls before they come.
+part of advice
+
+// New copies serve nobody before they come, and from then on at least a reader each.
+proof fn new_copies_count_once_they_come(now: Situation, lever: Lever, steps: Extra, day: Int) {
+  require lever is not :shorter_loans
+
+  spec comes_on = if lever is :print_copies { now.list.offers.delivery_days } else { 0 }
+  spec supplies = now.supplies(lever.alone(steps))
+  claim if day < comes_on {
+    capacity(supplies, day) == capacity(now.supplies(Plan {}), day)
+  } else {
+    capacity(supplies, day) >= steps
+  }
+
+  spec owned = now.list.holdings.size
+  prove supplies[..owned] == now.supplies(Plan {})
+  prove every supply in supplies[owned..] { (loans_by(supply, day) >= 1) == (day >= comes_on) }
+  prove capacity(supplies, day)
+    == capacity(supplies[..owned], day) + capacity(supplies[owned..], day)
+}
