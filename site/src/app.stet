@@ -30,7 +30,7 @@ view Toolbar() {
     desk.list.title.is_empty() and desk.list.readers.is_empty() and desk.list.holdings.is_empty()
 
   fn start_afresh() {
-    desk.switch_to(Waitlist {})
+    desk.switch_to(Waitlist())
     toasts.show("The list is cleared. Undo brings it back.")
     Window.focus("title")
   }

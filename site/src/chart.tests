@@ -2,7 +2,7 @@ import ./samples { license, print_copy, queue_of, today }
 import ./waitlist { Holding, Terms, Waitlist }
 
 fn chart_of(holdings: List<Holding>, readers: Size, plan: Plan = Plan {}) -> Chart {
-  list = Waitlist { holdings, readers: queue_of(readers) }
+  list = Waitlist(readers: queue_of(readers), holdings: holdings)
   lay_out(Situation { list, today, outlook: :typical }, plan, readers)
 }
 
@@ -28,7 +28,7 @@ test "a license is only marked as expired if the queue uses it up" {
 
 test "a loan fits even if it ends later on the early outlook, by falling to a slower copy" {
   terms = Terms { loan_days: 1, lateness: 0, spread: 1, pickup_days: 60 }
-  list = Waitlist { holdings: [license(0, 2), print_copy(0)], readers: queue_of(2), terms }
+  list = Waitlist(readers: queue_of(2), holdings: [license(0, 2), print_copy(0)], terms: terms)
   chart = lay_out(Situation { list, today, outlook: :early }, Plan {}, 2)
   expect chart.bars[1].to == 61 and chart.span >= 61
 }

@@ -40,11 +40,6 @@ pub view CopiesEditor() {
 }
 
 view CopyRow(holding: Holding, name: Str) {
-  fn change(make_change: pure fn(edit Holding)) {
-    id = holding.id
-    desk.change(list => list.change_holding(id, make_change))
-  }
-
   <li class.license={holding.format is not :print}>
     <header>
       <Icon name={if holding.format is :print { icons.book } else { icons.tablet }}/>
@@ -53,7 +48,7 @@ view CopyRow(holding: Holding, name: Str) {
       <button
         class="ghost icon small"
         aria-label="Remove {name}"
-        on.click={desk.change(list => list.holdings.retain(other => other.id != holding.id))}
+        on.click={desk.change(list => list.remove_holding(holding.id))}
       >
         <Icon name={icons.x}/>
       </button>
@@ -66,7 +61,7 @@ view CopyRow(holding: Holding, name: Str) {
           aria-label="{name}: due back"
           max="9999-12-31"
           value={holding.due}
-          on.change={change(it => it.due = value)}
+          on.change={desk.change(list => list.set_due_date(holding.id, value))}
         />
       </label>
       if holding.format is :electronic(left) {
@@ -78,7 +73,7 @@ view CopyRow(holding: Holding, name: Str) {
             min="0"
             max="999"
             value={left}
-            on.change={change(it => it.format = :electronic(value))}
+            on.change={desk.change(list => list.set_loans_left(holding.id, value))}
           />
         </label>
       }

@@ -69,15 +69,8 @@ pub fn redo() {
   if @history.redo(edit version) { @saved.set(version) }
 }
 
-// The terms and the prices belong to the library, so they carry over from one book to the next.
 pub fn switch_to(book: Waitlist) {
-  change(list => list = Waitlist {
-    ..list,
-    title: book.title,
-    readers: book.readers,
-    holdings: book.holdings,
-  })
-
+  change(list => list.switch_to(book))
   @choice = :last_in_line
   @tried = Plan {}
 }

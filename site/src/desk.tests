@@ -60,6 +60,31 @@ test "a saved list that can't be read gives way to the example" {
   expect tab.count(css(".bar")) == 14
 }
 
+test "a list that an earlier version saved is read as it was" {
+  tab = open_tab("/")
+  stored = `{"title":"Emma","readers":[{"id":7,"name":"Pia"},{"id":2,"name":"Quinn"}],`
+    + `"holdings":[{"id":7,"format":"print","due":"2027-03-05"},`
+    + `{"id":2,"format":{"electronic":3}}],`
+    + `"terms":{"loan_days":21,"lateness":3,"spread":4,"pickup_days":2},`
+    + `"offers":{"currency":"usd","print_price":28.00,"delivery_days":10,"license_price":55.00,`
+    + `"license_loans":26,"shortest_loan":7},"target":{"within":42}}`
+  tab.store(:local, "waitlist", stored)
+  tab.reload()
+  expect tab.texts(css(".bar")) == ["1 Pia", "2 Quinn"]
+  expect tab.texts(css(".answer h2")) == ["Quinn can expect a turn in 7 days."]
+}
+
+test "a saved list in which two readers or two copies share an id can't be read" {
+  stored = each(
+    `{"readers":[{"id":1},{"id":2},{"id":1}]}`,
+    `{"holdings":[{"id":1,"format":"print"},{"id":1,"format":"print"}]}`,
+  )
+  tab = open_tab("/")
+  tab.store(:local, "waitlist", stored)
+  tab.reload()
+  expect tab.count(css(".bar")) == 14
+}
+
 test "the page still works when nothing can be saved" {
   tab = open_tab("/")
   tab.set_storage_full(true)

@@ -8,7 +8,7 @@ const names: List<Text> = [
 ]
 
 pub fn example(today: Date) -> Waitlist {
-  Waitlist {
+  Waitlist(
     title: "The Left Hand of Darkness",
     readers: List.filled_by(names.size, id => Reader { id, name: names[id] }),
     holdings: [
@@ -17,5 +17,5 @@ pub fn example(today: Date) -> Waitlist {
       Holding { id: 2, format: :print, due: today.plus_days(17) },
       Holding { id: 3, format: :electronic(2), due: today.plus_days(7) },
     ],
-  }
+  )
 }

@@ -5,8 +5,8 @@ import ./waitlist { Offers }
 // The default terms are 21-day loans that are picked up in 2 days, and are 3 days late, give or
 // take 4. So a print copy goes round in 22, 26 or 30 days, and an electronic one in 20, 21 or 21.
 fn waits(holdings: List<Holding>, outlook: Outlook, plan: Plan = Plan {}) -> List<Int> {
-  situation = Situation { list: Waitlist { holdings, readers: queue_of(2) }, today, outlook }
-  situation.loans(plan).map(loan => loan.from)
+  list = Waitlist(readers: queue_of(2), holdings: holdings)
+  Situation { list, today, outlook }.loans(plan).map(loan => loan.from)
 }
 
 test "lateness adds up over the loans of a print copy" {
@@ -119,7 +119,12 @@ fn forecast_loans(library: Library, outlook: Outlook) -> List<Loan> {
   })
 
   offers = Offers { delivery_days: library.delivery_days, license_loans: library.license_loans }
-  list = Waitlist { holdings, terms: library.terms, offers, readers: queue_of(library.readers) }
+  list = Waitlist(
+    readers: queue_of(library.readers),
+    holdings: holdings,
+    terms: library.terms,
+    offers: offers,
+  )
   Situation { list, today, outlook }.loans(Plan {
     print_copies: library.new_print_copies,
     licenses: library.new_licenses,

@@ -3,7 +3,7 @@ import json
 import test_tabs { BrowserTab, css, open_blank_tab }
 import time { Date }
 import ./samples { queue_of }
-import ./waitlist { Format, Holding, QueueSize, Terms, Waitlist }
+import ./waitlist { Format, Holding, QueueSize, Target, Terms, Waitlist }
 
 with test_tabs
 
@@ -15,13 +15,18 @@ fn open_list(list: Waitlist) -> BrowserTab {
 }
 
 // Every third copy is a license, whose row has one more field.
-fn list_of(readers: QueueSize, copies: Size) -> Waitlist {
+fn list_of(
+  readers: QueueSize,
+  copies: Size,
+  terms: Terms = Terms {},
+  target: Target = :within(42),
+) -> Waitlist {
   holdings = List.filled_by(copies, id => {
     format: Format = if id % 3 == 2 { :electronic(2) } else { :print }
     Holding { id, format }
   })
 
-  Waitlist { readers: queue_of(readers), holdings }
+  Waitlist(readers: queue_of(readers), holdings: holdings, terms: terms, target: target)
 }
 
 fn control_heights(tab: BrowserTab) -> List<F64> {
@@ -78,11 +83,11 @@ fn lists_with_long_labels() -> List<Waitlist> {
     list_of(26, 2),
     list_of(86, 2),
     list_of(250, 1),
-    Waitlist { ..list_of(4, 2), terms: Terms { loan_days: 365 }, target: :within(300) },
-    Waitlist { ..list_of(30, 1), terms: slowest },
-    Waitlist { ..list_of(120, 1), terms: slowest, target: :within(9999) },
+    list_of(4, 2, terms: Terms { loan_days: 365 }, target: :within(300)),
+    list_of(30, 1, terms: slowest),
+    list_of(120, 1, terms: slowest, target: :within(9999)),
     list_of(3, 0),
-    Waitlist { ..list_of(3, 0), holdings: [far_off] },
+    Waitlist(readers: queue_of(3), holdings: [far_off]),
   ]
 }
 

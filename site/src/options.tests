@@ -4,7 +4,7 @@ import ./waitlist { QueueSize }
 
 // One print copy is back in 8 days and goes round in 26, so the sixth reader waits 138 days.
 const sixth = Situation {
-  list: Waitlist { readers: queue_of(6), holdings: [print_copy(5)] },
+  list: Waitlist(readers: queue_of(6), holdings: [print_copy(5)]),
   today,
   outlook: :typical,
 }
@@ -65,7 +65,7 @@ test "the levers can be compared for any list, date, target and reader" (
 
 test "a target at the end of the calendar is met already, with the most readers" {
   last_day = Date.of(9999, 12, 31) else panic("that's a real date")
-  list = Waitlist { ..sixth.list, readers: queue_of(500), target: :by_date(last_day) }
+  list = Waitlist(readers: queue_of(500), holdings: [print_copy(5)], target: :by_date(last_day))
   now = Situation { ..sixth, list }
   expect compare(now, goal_for(now, 500)).map(option => option.needed) == [0, 0, 0]
 }

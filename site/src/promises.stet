@@ -2,7 +2,7 @@
 // None of this runs.
 import ./forecast { Plan, Situation }
 import ./schedule { Supply, capacity, loans_by }
-import ./waitlist { Holding, Waitlist }
+import ./waitlist { Holding }
 
 part proofs/promises
 
@@ -81,8 +81,9 @@ pub proof fn adding_a_copy_delays_nobody(
   place: Size,
 ) {
   require after.list.holdings == before.list.holdings + [added]
-  require after
-    == Situation { ..before, list: Waitlist { ..before.list, holdings: after.list.holdings } }
+  require after.list.readers == before.list.readers
+  require after.list.terms == before.list.terms and after.list.offers == before.list.offers
+  require after.today == before.today and after.outlook == before.outlook
   claim is_no_later(after.wait(plan, place), before.wait(plan, place))
 
   doing_no_worse(after, plan, before, plan, place)

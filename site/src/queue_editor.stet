@@ -32,7 +32,7 @@ pub view QueueEditor() {
         name={reader => words.name_at(desk.list.readers, place_of(reader))}
         label="Queue"
         by_handle_only={true}
-        on.move={desk.change(list => value.apply(edit list.readers, reader => reader.id))}
+        on.move={desk.change(list => list.move_reader(value))}
       >
         view row(reader) { <ReaderRow reader={reader}/> }
       </Sortable>
@@ -61,7 +61,7 @@ view ReaderRow(reader: Reader) {
     <button
       class="ghost icon small"
       aria-label="Remove {words.name_at(desk.list.readers, @place)}"
-      on.click={desk.change(list => list.readers.retain(other => other.id != reader.id))}
+      on.click={desk.change(list => list.remove_reader(reader.id))}
     >
       <Icon name={icons.x}/>
     </button>

@@ -1,6 +1,7 @@
 // Everything that a librarian enters about one book. This is what the browser saves.
 import json { Json }
 import time { Date }
+import extra/sortable/moves { Move }
 
 // This limit keeps the page quick to draw.
 pub const max_readers = 500
@@ -50,16 +51,55 @@ pub type TargetDays = Int where 0 <= it <= 9999
 // A library's policy is a number of days, but an essay's deadline is a date, which draws nearer.
 pub type Target is Json = within(TargetDays) | by_date(Date)
 
-pub data Waitlist is Json {
-  title: Text = "",
-  readers: List<Reader> = [],
-  holdings: List<Holding> = [],
+// Only this file can change the queue or the copies, so its claims cover every way to do so.
+pub type Waitlist {
+  pub title: Text = "",
+  pub readonly readers: List<Reader> = [],
+  pub readonly holdings: List<Holding> = [],
+  pub terms: Terms = Terms {},
+  pub offers: Offers = Offers {},
+  pub target: Target = :within(42),
+} where @readers.size <= max_readers
+  // An edit finds its reader or its copy by id, so two that shared one would be mixed up.
+  claim every later in 0..@readers.size {
+    every earlier in 0..later { @readers[earlier].id != @readers[later].id }
+  }
+  // allow(slow-guard): Copies are entered one at a time, so there are never many.
+  claim every later in 0..@holdings.size {
+    every earlier in 0..later { @holdings[earlier].id != @holdings[later].id }
+  }
+
+pub Waitlist is Json
+
+pub type QueueSize = Int where 0 <= it <= max_readers
+
+// The readers and the copies get new ids, whichever ones they came with.
+pub fn Waitlist.new(
+  title: Str = "",
+  readers: [Reader] = [],
+  holdings: [Holding] = [],
   terms: Terms = Terms {},
   offers: Offers = Offers {},
   target: Target = :within(42),
-} where @readers.size <= max_readers
+) -> Waitlist {
+  require readers.size <= max_readers
 
-pub type QueueSize = Int where 0 <= it <= max_readers
+  Waitlist {
+    title,
+    readers: List.filled_by(readers.size, id => Reader { ..readers[id], id }),
+    holdings: List.filled_by(holdings.size, id => Holding { ..holdings[id], id }),
+    terms,
+    offers,
+    target,
+  }
+}
+
+// The terms, the prices and the target are the library's, and carry over from one book to the next.
+pub fn Waitlist.switch_to(edit self, book: Waitlist) {
+  claim self == Waitlist { ..book, terms: old @terms, offers: old @offers, target: old @target }
+
+  self = Waitlist { ..self, title: book.title, readers: book.readers, holdings: book.holdings }
+}
 
 // Puts these people at the back of the queue. If they don't all fit, nobody is added.
 pub fn Waitlist.add_readers(edit self, names: [Text]) -> ignorable Bool {
@@ -69,6 +109,13 @@ pub fn Waitlist.add_readers(edit self, names: [Text]) -> ignorable Bool {
   // Nobody who was waiting loses their place.
   claim every place, reader in old @readers { @readers[place] == reader }
 
+  // The newcomers join in the order given, and nothing else changes.
+  claim if result {
+    every at, name in names { @readers[old @readers.size + at].name == name }
+  }
+
+  claim self == Waitlist { ..old self, readers: @readers }
+
   if @readers.size + names.size > max_readers { return false }
   first_id = (@readers.map(reader => reader.id).max() else 0) + 1
   @readers.append(List.filled_by(names.size, at => Reader { id: first_id + at, name: names[at] }))
@@ -77,14 +124,60 @@ pub fn Waitlist.add_readers(edit self, names: [Text]) -> ignorable Bool {
 
 // Adds unnamed readers at the back, or takes readers off it.
 pub fn Waitlist.resize_queue(edit self, size: QueueSize) {
-  claim @readers.size == size
+  claim self == Waitlist { ..old self, readers: @readers } and @readers.size == size
+  claim every place, reader in @readers {
+    if place < old @readers.size { reader == (old @readers)[place] } else { reader.name == "" }
+  }
 
   if size < @readers.size { return @readers.truncate(size) }
   @add_readers(List.filled(size - @readers.size, ""))
 }
 
 pub fn Waitlist.rename_reader(edit self, id: Int, name: Str) {
+  claim self == Waitlist { ..old self, readers: @readers } and @readers.size == old @readers.size
+  claim every place, was in old @readers {
+    @readers[place].id == was.id
+      and @readers[place].name == if was.id == id { name } else { was.name }
+  }
+
   if edit @readers.first_where(reader => reader.id == id) is some(reader) { reader.name = name }
+}
+
+pub fn Waitlist.remove_reader(edit self, id: Int) {
+  claim self == Waitlist { ..old self, readers: @readers }
+  claim @readers == (old @readers).filter(reader => reader.id != id)
+
+  // Only that reader leaves. Those ahead keep their places, and those behind move up by one.
+  claim every place, was in old @readers {
+    if was.id == id {
+      @readers == (old @readers)[..place] + (old @readers)[place + 1..]
+    }
+  }
+
+  @readers.retain(reader => reader.id != id)
+}
+
+pub fn Waitlist.move_reader(edit self, move: Move<Int>) {
+  claim self == Waitlist { ..old self, readers: @readers }
+
+  // Nobody is lost or repeated, and the others stay in their order.
+  claim is_permutation(@readers, old @readers)
+  claim @readers.filter(reader => reader.id != move.id)
+    == (old @readers).filter(reader => reader.id != move.id)
+
+  // The reader lands just ahead of the one they were dropped before, or else at the back.
+  claim if (old @readers).any(reader => reader.id == move.id) {
+    match move.before {
+      none => @readers[@readers.size - 1].id == move.id
+      some(next) => if next != move.id and (old @readers).any(reader => reader.id == next) {
+        any place in 1..@readers.size {
+          @readers[place - 1].id == move.id and @readers[place].id == next
+        }
+      }
+    }
+  }
+
+  move.apply(edit @readers, reader => reader.id)
 }
 
 // The copy starts out on the shelf. A license starts with as many loans as a new one has.
@@ -94,13 +187,47 @@ pub fn Waitlist.add_holding(edit self, is_electronic: Bool) {
   claim self == Waitlist { ..old self, holdings: @holdings }
   claim @holdings[..@holdings.size - 1] == old @holdings
 
+  claim @holdings[@holdings.size - 1].due is none
+  claim @holdings[@holdings.size - 1].format
+    == if is_electronic { Format.electronic(@offers.license_loans) } else { Format.print }
+
   id = (@holdings.map(holding => holding.id).max() else 0) + 1
   format: Format = if is_electronic { :electronic(@offers.license_loans) } else { :print }
   @holdings.push(Holding { id, format })
 }
 
-pub fn Waitlist.change_holding(edit self, id: Int, change: fn(edit Holding)) {
-  if edit @holdings.first_where(holding => holding.id == id) is some(holding) {
-    change(edit holding)
+pub fn Waitlist.remove_holding(edit self, id: Int) {
+  claim self == Waitlist { ..old self, holdings: @holdings }
+  claim @holdings == (old @holdings).filter(holding => holding.id != id)
+
+  @holdings.retain(holding => holding.id != id)
+}
+
+pub fn Waitlist.set_due_date(edit self, id: Int, due: Date?) {
+  claim self == Waitlist { ..old self, holdings: @holdings }
+    and @holdings.size == old @holdings.size
+  claim every at, was in old @holdings {
+    @holdings[at] == if was.id == id { Holding { ..was, due } } else { was }
+  }
+
+  if edit @holdings.first_where(holding => holding.id == id) is some(holding) { holding.due = due }
+}
+
+// A print copy has no count of loans, and stays as it is.
+pub fn Waitlist.set_loans_left(edit self, id: Int, loans_left: LoanCount) {
+  claim self == Waitlist { ..old self, holdings: @holdings }
+    and @holdings.size == old @holdings.size
+  claim every at, was in old @holdings {
+    @holdings[at]
+      == if was.id == id and was.format is not :print {
+        Holding { ..was, format: :electronic(loans_left) }
+      } else {
+        was
+      }
+  }
+
+  if edit @holdings.first_where(holding => holding.id == id) is some(holding)
+      and holding.format is not :print {
+    holding.format = :electronic(loans_left)
   }
 }
