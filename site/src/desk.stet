@@ -19,8 +19,7 @@ var tried = Plan {}
 var choice = Choice.last_in_line
 var history = History<Waitlist>.new(max_steps: 200)
 
-// Undo would erase what another tab has done, so a change from there ends the history.
-live saved = storage.slot("waitlist", example(@opened_on), on.outside_change: @history.clear())
+live saved = storage.slot("waitlist", example(@opened_on), on.outside_change: follow_another_tab())
 
 pub live list = @saved.value
 pub live is_example = @saved.found is none
@@ -56,17 +55,35 @@ pub fn change(make_change: pure fn(edit Waitlist)) {
     unchanged
   })
 
-  if before != @list { @history.record(before) }
+  if before == @list { return }
+
+  // A reader whom this very change removes is chosen again if it's undone.
+  forget_choice_unless_in(before)
+  @history.record(before)
 }
 
 pub fn undo() {
   var version = copy @list
   if @history.undo(edit version) { @saved.set(version) }
+  forget_choice_unless_in(@list)
 }
 
 pub fn redo() {
   var version = copy @list
   if @history.redo(edit version) { @saved.set(version) }
+}
+
+// Undo would erase what another tab has done, so a change from there ends the history.
+fn follow_another_tab() {
+  @history.clear()
+  forget_choice_unless_in(@list)
+}
+
+// The id of a reader who has left may be given to one who joins, who mustn't be taken for them.
+fn forget_choice_unless_in(version: Waitlist) {
+  if @choice is :reader(id) and not version.readers.any(reader => reader.id == id) {
+    @choice = :last_in_line
+  }
 }
 
 pub fn switch_to(book: Waitlist) {

@@ -70,3 +70,106 @@ test "names that don't all fit are refused, and stay in the field" {
   expect tab.is_visible("A queue holds 500 readers, so there's room for 486 more.")
   expect tab.value("Readers waiting") == "14" and tab.value("Names to add").lines().size == 487
 }
+
+type Place = Int where 0 <= it <= 5
+type Edit = add_two | resize(Place) | rename(Place) | remove(Place) | choose(Place) | undo
+type Edits = List<Edit> where it.size <= 10
+
+// No two people ever have the same number, even once one of them has left.
+data Person { number: Int, name: Text }
+
+fn shown_name(queue: [Person], place: Size) -> Text {
+  if queue[place].name == "" { "Reader {place + 1}" } else { queue[place].name }
+}
+
+test "the queue and the chosen reader agree with a plain list, through any edits" (edits: Edits) {
+  set_time_limit(120s)
+  tab = open_tab("/")
+  tab.type("Readers waiting", "2")
+  tab.press("enter")
+  var queue: List<Person> = [Person { number: 0, name: "Amara" }, Person { number: 1, name: "Ben" }]
+  var earlier = List<List<Person>>(), chosen: Int? = none
+  for at, step in edits {
+    (before, number) = (copy queue, 10 * (at + 1))
+    match step {
+      :add_two => {
+        tab.paste("Names to add", "Pia {at}\nQuinn {at}")
+        tab.press("enter")
+        queue.push(Person { number, name: "Pia {at}" })
+        queue.push(Person { number: number + 1, name: "Quinn {at}" })
+      }
+      :resize(size) => {
+        tab.type("Readers waiting", "{size}")
+        tab.press("enter")
+        while queue.size > size { _ = queue.pop() }
+        while queue.size < size { queue.push(Person { number: number + queue.size, name: "" }) }
+      }
+      :rename(place) => if place < queue.size {
+        tab.type("Name of the {words.ordinal(place)} reader", "Ravi {at}")
+        tab.press("enter")
+        queue[place].name = "Ravi {at}"
+      }
+      :remove(place) => if place < queue.size {
+        tab.click("Remove {shown_name(queue, place)}")
+        _ = queue.remove(place)
+      }
+      :choose(place) => if place < queue.size {
+        tab.click(css(".everyone button", text: shown_name(queue, place)))
+        chosen = queue[place].number
+      }
+      :undo => if earlier.pop() is some(version) {
+        tab.click("Undo")
+        queue = version
+        if not queue.any(person => person.number == chosen) { chosen = none }
+      }
+    }
+
+    // A chosen reader who has left is only chosen again if the next change is undoing that.
+    if step is not :undo and queue != before {
+      if not before.any(person => person.number == chosen) { chosen = none }
+      earlier.push(before)
+    }
+
+    names = List.filled_by(queue.size, place => shown_name(queue, place))
+    expect tab.texts(css(".bar"))
+      == if queue.is_empty() {
+        ["1 A new reader"]
+      } else {
+        List.filled_by(names.size, place => "{place + 1} {names[place]}")
+      }
+
+    // Once the chosen reader has left, the page goes back to the last in line.
+    place = queue.find_where(person => person.number == chosen) else queue.size - 1
+    expect tab.has_text(css(".answer h2"), "{names.get(place) else "A new reader"} can expect")
+  }
+}
+
+test "someone who joins isn't taken for a chosen reader who has left, in any tab" {
+  tab = open_tab("/")
+  tab.click(css(".bar", text: "14 Nadia"))
+  editor = if each(false, true) { open_tab("/") } else { tab }
+  editor.click("Remove Nadia")
+  editor.paste("Names to add", "Pia\nQuinn")
+  editor.press("enter")
+  expect tab.texts(css(".answer h2")) == ["Quinn can expect a turn in 109 days."]
+}
+
+test "a chosen reader who is removed by mistake is chosen again by Undo" {
+  tab = open_tab("/")
+  tab.click(css(".bar", text: "7 Grace"))
+  tab.click("Remove Grace")
+  tab.click("Undo")
+  expect tab.texts(css(".answer h2")) == ["Grace can expect a turn in 38 days."]
+}
+
+test "a reader whom Undo brings back isn't taken for a chosen one who had their id" {
+  tab = open_tab("/")
+  tab.type("Readers waiting", "12")
+  tab.press("enter")
+  tab.type("Names to add", "Pia")
+  tab.press("enter")
+  tab.click(css(".bar", text: "13 Pia"))
+  tab.click("Undo")
+  tab.click("Undo")
+  expect tab.texts(css(".answer h2")) == ["Nadia can expect a turn in 98 days."]
+}
