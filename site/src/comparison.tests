@@ -140,3 +140,22 @@ test "a price with a third decimal place is refused, and the page says what woul
   expect tab.texts(css("{card} .price")) == ["{new_cost} Cheaper to buy"]
   expect not tab.has_text(css("body"), "at most two decimal places")
 }
+
+test "a card that isn't enough gives the reason" {
+  tab = open_tab("/")
+  enter(tab, "No shorter than", each("21", "30"))
+  expect tab.texts(css(".shorter_loans .outcome")) == ["Loans are already as short as you allow."]
+  enter(tab, "No shorter than", "7")
+  tab.click("Copies (4)")
+  for name in ["Print 3", "Print 2", "Print 1"] { tab.click("Remove {name}") }
+  expect tab.texts(css(".shorter_loans .outcome"))
+    == ["There aren't enough loans left, however short they are."]
+  enter(tab, "Target date", "2027-02-28")
+  expect tab.count(css(".outcome", text: "Nothing can meet a date that has passed.")) == 3
+}
+
+test "neither purchase is called cheaper when they cost the same" {
+  tab = open_tab("/")
+  enter(tab, "Price of a copy", "41.25")
+  expect tab.texts(css(".option .price")) == ["$165", "$165"]
+}

@@ -139,3 +139,20 @@ test "the queue can be opened from a list of 26 copies, on a large screen or a p
   enter(tab, "Readers waiting", "300")
   expect waits(tab) == ["in 243 days", "in 291 days", "in 339 days"]
 }
+
+test "removing a copy takes that one, and the others keep their due dates" {
+  tab = open_section("Copies (4)")
+  tab.click("Remove Print 2")
+  expect tab.texts(css(".state")) == ["due in 2 days", "due in 17 days", "due in 7 days"]
+}
+
+test "an entry changes its own copy alone, after others have come and gone" {
+  tab = open_section("Copies (4)")
+  for button in ["Remove Print 1", "Add a license", "Add a print copy"] { tab.click(button) }
+  enter(tab, "License 2: loans left", "5")
+  enter(tab, "License 2: due back", "2027-03-04")
+  expect tab.value("License 1: loans left") == "2"
+  expect tab.texts(css(".lane-name small")) == ["2 loans left", "5 loans left"]
+  expect tab.texts(css(".state"))
+    == ["due in 9 days", "due in 17 days", "due in 7 days", "due in 3 days", "on the shelf"]
+}

@@ -57,3 +57,12 @@ test "loans stop at the shortest that's allowed, even if that's raised afterward
   tab.click("Loans a day longer")
   expect tab.texts(css(".stepper span"))[2] == "15-day loans"
 }
+
+test "a change that leaves the reader without a turn says so, and misses the target" {
+  tab = open_tab("/")
+  tab.click("Copies (4)")
+  for name in ["Print 3", "Print 2", "Print 1"] { tab.click("Remove {name}") }
+  tab.click("Loans a day shorter")
+  expect tab.texts(css(".what-if .result")) == ["Nadia: still no turn."]
+  expect tab.is_visible("Misses the target")
+}
