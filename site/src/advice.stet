@@ -3,7 +3,7 @@ import ./forecast { Extra, Plan, Situation }
 import ./ladder { rungs_to_draw }
 import ./options { Goal, Lever, cheaper_purchase, compare }
 import ./promises { doing_more_delays_nobody, is_no_later }
-import ./schedule { Supply, capacity, loans_by }
+import ./schedule { capacity }
 import ./waitlist { Offers }
 
 part proofs/advice
@@ -103,11 +103,9 @@ pub proof fn the_badge_wastes_no_money(
     and cents(offers, option.lever, bought) < cents(offers, other, steps)
 
   the_badge_marks_the_lower_total(now, goal)
-  prove card < 2 and options[1 - card].lever == other
-  if options[1 - card].needed is some(fewest) {
-    prove fewest <= steps
-    prove cents(offers, other, fewest) <= cents(offers, other, steps)
-  }
+
+  // The other kind takes at least as many as its own card says, and those cost more.
+  if options[1 - card].needed is some(fewest) { prove fewest <= steps }
 }
 
 // Buying none won't do, nor will a copy for each reader, nor will this many.

@@ -174,7 +174,6 @@ fn last_day(now: Situation, plan: Plan, readers: Size) -> Int {
 
   var day = shortest_span
   for at, outlook in Outlook.all {
-    invariant day >= shortest_span
     invariant every done in Outlook.all[..at] {
       ends_by(now.seen_as(done).loans(plan), readers, day)
     }

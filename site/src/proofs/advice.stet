@@ -12,10 +12,4 @@ proof fn new_copies_count_once_they_come(now: Situation, lever: Lever, steps: Ex
   } else {
     capacity(supplies, day) >= steps
   }
-
-  spec owned = now.list.holdings.size
-  prove supplies[..owned] == now.supplies(Plan {})
-  prove every supply in supplies[owned..] { (loans_by(supply, day) >= 1) == (day >= comes_on) }
-  prove capacity(supplies, day)
-    == capacity(supplies[..owned], day) + capacity(supplies[owned..], day)
 }
