@@ -95,4 +95,9 @@ pub fn Situation.wait(self, plan: Plan, place: Size) -> Int? {
   @loans(plan).get(place)?.from
 }
 
-pub fn Situation.seen_as(self, outlook: Outlook) -> Situation { Situation { ..self, outlook } }
+pub fn Situation.seen_as(self, outlook: Outlook) -> Situation {
+  // These are the situations that `outlooks_are_in_order` compares, in promises.stet.
+  claim result.list == @list and result.today == @today and result.outlook == outlook
+
+  Situation { ..self, outlook }
+}
