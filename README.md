@@ -14,7 +14,7 @@ It's written in Stet, whose pages are experimental. It has only been tried in Ch
 The page opens on an example. Change that, or press **Start a new list**.
 
 1. Enter the **queue** as a count or as names, the **copies** with their due dates, and the terms of the **loans**. A field takes effect when you press Enter or leave it. A number that's refused changes nothing, and a notice says what would do: a price has at most two decimal places, and other numbers are whole. Each change is saved, and can be undone until the page is reloaded or another tab changes the list.
-2. Choose a reader by the slider, the chart or the table. The card gives their early, typical and late dates, and copies a note to send them. The slider's last stop is someone who joins today.
+2. Choose a reader by the slider, the chart or the table. The card gives their early, typical and late dates, and copies a note to send them. The slider's last stop is someone who joins today. If the chosen reader leaves the queue, the page goes back to the last in line.
 3. Set a target, in days or as a date. Three cards say how many print copies or licenses would meet it, or how short the loans would have to be. Their bars show the wait at a few amounts, and at fewer when the numbers are long, but always for no change and for the amount that's needed. **What if** tries any mix of those on the chart, without changing the list.
 
 ## Open questions
@@ -36,23 +36,55 @@ The brief leaves these open, and this is what was decided.
 
 ## The rules, and what's proved
 
-These are proved of the estimates, for every list, date, outlook and what-if. Most are stated in [promises.stet](site/src/promises.stet).
+These are proved for every list, date, outlook and what-if.
+
+**The dates,** in [promises.stet](site/src/promises.stet) and [timetable.stet](site/src/timetable.stet):
 
 - **Readers are served in queue order.** Nobody's turn comes before that of someone ahead of them.
 - **No copy is lent to two people at once,** or before it's expected back from whoever has it now. On the typical and late outlooks, no copy is passed on before its due date.
 - **An electronic copy never exceeds its allowed loans,** whether the library has it or would buy it.
 - **Adding a copy never makes anyone's turn later.** Nor does buying more of either kind, or cutting loans further. That's because a loan's length depends on the copy and never on the reader, so a new copy can't disturb the others.
+- Each copy is first free, and each loan lasts, just as "How it estimates" says. A loan begins on the day that its copy is first free, or that an earlier reader brings it back.
 - Each turn comes on the first day by which the copies can have served that many readers. Everyone gets one if the library owns a print copy.
 - The early date is never after the typical one, nor that after the late one.
-- The number on each card meets the target, and no smaller one does. "Not enough" means that no amount does, up to one copy for each reader, or down to the shortest loan allowed.
 
-The proofs cover calculations that finish. That none of them panics is only tested.
+**The chart,** in [chart.stet](site/src/chart.stet):
+
+- Its bars are those same loans, each on its own copy's lane, with the right days on the hold shelf and overdue. None covers another or the present loan, or runs past the chart's last day.
+- A license is marked as expired just when the bars that are drawn use up its loans, and where the last one ends.
+
+**The cards,** in [advice.stet](site/src/advice.stet) and [options.stet](site/src/options.stet):
+
+- The number on each card meets the target, and no smaller one does. Loans are never cut below the shortest allowed.
+- "Not enough" means that no number of copies would do, or no loan length down to the shortest allowed. It's only said of print copies if they'd arrive after the target, and of licenses if the target has passed.
+- Each bar has the real wait at its amount, and none is longer than the one to its left. The first is for no change, and the amount that's needed has the first bar that meets the target.
+- Costs are exact to the cent. "Cheaper to buy" goes to the lower total, and only if both kinds can meet the target. No number of the other kind would meet it as cheaply, though a mix of the two might.
+
+**The list,** in [waitlist.stet](site/src/waitlist.stet), which is the only file that can edit the queue or the copies:
+
+- No two readers share an id, and nor do two copies.
+- Adding readers puts them at the back, and shrinking the queue takes them from there. Renaming, removing or moving a reader affects that one alone, and leaves the others in order.
+- Removing a copy, or setting its due date or its loans left, changes no other.
+- None of those edits changes anything else, and a new list keeps the terms, the prices and the target.
+
+### Where the proofs stop
+
+- They stop at the values that the views are given. No claim says that a view asks about the right reader, plan and outlook, or shows the answer in the right place, or that a button makes the right edit.
+- They cover calculations that finish. Working out the dates is proved to finish without a panic, given enough memory. The chart's layout and the cards' numbers are proved to finish. That those don't panic is only tested, and so is that the edits and the thinning of a card's bars finish without one.
+- They take Stet's count of the days between two dates on trust.
+
+## What's checked, and not proved
+
+- A saved list is checked each time that it's read. One with a number out of range, over 500 readers or a repeated id gives way to the example.
+- A comparison checks that its reader is in the queue, or joining it.
+- The compiler refuses code that makes a request, loads an address or links to one ([package.stet](package.stet)), which keeps the list on the device.
 
 ## What's only tested
 
-- **Just how many days a loan takes,** from its lateness and pickup time. The typical dates are compared with a desk that's simulated a day at a time, and random mixes of early and late returns have to land between the early and late dates.
-- **All that the page shows:** the dates, prices, chart, bars, table and note. Page tests read those back, and compare them with answers that were worked out by hand.
-- Editing, saving, undo, two tabs at once, a change of date overnight, and the fit on a phone.
+- **That real returns land between the early and late dates.** A desk is simulated a day at a time, with overdue and shelved copies, and with what-ifs. Random mixes of early and late returns have to land between those dates, and each outlook has to match the desk loan for loan.
+- **All that the page shows:** the dates, prices, chart, bars, table and note. Page tests read those back, and compare them with answers that were worked out by hand. That includes the chart's scale and ticks, and the wording of dates and money.
+- That the page's controls make the right edits, and that the chosen reader stays chosen. Random edits to the queue are compared with a plain list.
+- Saving and reading back, undo, two tabs at once, a change of date overnight, and the fit on a phone.
 - That the Queue, Copies and Loans tabs, and the controls under them, keep their height and can be scrolled to, with long lists and in windows down to 200 pixels high.
 - That the amounts under a card's bars are at least 6 pixels apart, and the waits above them don't overlap.
 - What each field says of a number that it refuses.
@@ -63,7 +95,7 @@ It's in site/src, with each file's tests and styles beside it. [site/catalogs/en
 
 | | |
 |-|-|
-| Rules | `waitlist` is what's entered, `forecast` turns that into days, `schedule` lends the copies, `options` compares the changes, `chart` lays out the drawing, and `ladder` chooses a card's bars. `promises` states the rules, with its lemmas in proofs/ |
+| Rules | `waitlist` is what's entered, `forecast` turns that into days, `schedule` lends the copies, `options` compares the changes, `chart` lays out the drawing, and `ladder` chooses a card's bars. `promises`, `timetable` and `advice` state the rules, and never run. The lemmas are in proofs/ |
 | State | `desk` |
 | Views | `app`, `answer`, `entries` and its three editors, `timeline`, `what_if`, `comparison`, `option_card` and `everyone` |
 
