@@ -1,5 +1,5 @@
 // The top of app.tests says when the example's copies come free.
-import test_tabs { css, open_tab }
+import test_tabs { css, open_blank_tab, open_tab }
 
 with test_tabs
 
@@ -78,15 +78,17 @@ type Edits = List<Edit> where it.size <= 10
 // No two people ever have the same number, even once one of them has left.
 data Person { number: Int, name: Text }
 
+const two_readers = `{"readers":[{"id":0,"name":"Amara"},{"id":1,"name":"Ben"}],`
+  + `"holdings":[{"id":0,"format":"print"}]}`
+
 fn shown_name(queue: [Person], place: Size) -> Text {
   if queue[place].name == "" { "Reader {place + 1}" } else { queue[place].name }
 }
 
 test "the queue and the chosen reader agree with a plain list, through any edits" (edits: Edits) {
-  set_time_limit(120s)
-  tab = open_tab("/")
-  tab.type("Readers waiting", "2")
-  tab.press("enter")
+  tab = open_blank_tab()
+  tab.store(:local, "waitlist", two_readers)
+  tab.visit("/")
   var queue: List<Person> = [Person { number: 0, name: "Amara" }, Person { number: 1, name: "Ben" }]
   var earlier = List<List<Person>>(), chosen: Int? = none
   for at, step in edits {
