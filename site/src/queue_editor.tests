@@ -175,3 +175,33 @@ test "a reader whom Undo brings back isn't taken for a chosen one who had their 
   tab.click("Undo")
   expect tab.texts(css(".answer h2")) == ["Nadia can expect a turn in 98 days."]
 }
+
+test "a reader whom Redo brings back isn't taken for a chosen one who has left" {
+  tab = open_tab("/")
+  tab.click("Remove Nadia")
+  tab.paste("Names to add", "Pia\nQuinn")
+  tab.press("enter")
+  for _ in 0..2 { tab.click("Undo") }
+  tab.click(css(".bar", text: "14 Nadia"))
+  for _ in 0..2 { tab.click("Redo") }
+  expect tab.texts(css(".answer h2")) == ["Quinn can expect a turn in 109 days."]
+}
+
+test "someone who joins in another tab isn't taken for a chosen reader who was removed in this one" {
+  (here, there) = (open_tab("/"), open_tab("/"))
+  here.click(css(".bar", text: "14 Nadia"))
+  here.click("Remove Nadia")
+  there.paste("Names to add", "Pia\nQuinn")
+  there.press("enter")
+  expect here.texts(css(".answer h2")) == ["Quinn can expect a turn in 109 days."]
+}
+
+test "a tab that has missed a new list doesn't remove one of its readers for one of the old" {
+  (stale, other) = (open_tab("/"), open_tab("/", browser: "other"))
+  other.click("Start a new list")
+  other.paste("Names to add", "Pia\nQuinn")
+  other.press("enter")
+  stale.store(:local, "waitlist", other.stored(:local, "waitlist"), is_heard: false)
+  stale.click("Remove Ben")
+  expect stale.texts(css(".everyone tbody button")) == ["Pia", "Quinn"]
+}
