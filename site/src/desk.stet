@@ -19,7 +19,8 @@ var tried = Plan {}
 var choice = Choice.last_in_line
 var history = History<Waitlist>.new(max_steps: 200)
 
-live saved = storage.slot("waitlist", example(@opened_on), on.outside_change: follow_another_tab())
+// Undo would erase what another tab has done, so a change from there ends the history.
+live saved = storage.slot("waitlist", example(@opened_on), on.outside_change: @history.clear())
 
 pub live list = @saved.value
 pub live is_example = @saved.found is none
@@ -47,43 +48,30 @@ pub live name = words.name_at(@list.readers, @place)
 // The chosen reader's wait as things stand, with no plan.
 pub live wait = @now.wait(Plan {}, @place)
 
-// Every change to the list comes through here, so that it's saved and can be undone.
+// Every edit comes through here, so that it's saved and can be undone.
 pub fn change(make_change: pure fn(edit Waitlist)) {
-  before = @saved.change(list => {
-    unchanged = copy list
-    make_change(edit list)
-    unchanged
-  })
-
-  if before == @list { return }
-
-  // A reader whom this very change removes is chosen again if it's undone.
-  forget_choice_unless_in(before)
-  @history.record(before)
+  before = save(make_change)
+  if before != @list { @history.record(before) }
 }
 
 pub fn undo() {
   var version = copy @list
-  if @history.undo(edit version) { @saved.set(version) }
-  forget_choice_unless_in(@list)
+  if @history.undo(edit version) { _ = save(list => list = copy version) }
 }
 
 pub fn redo() {
   var version = copy @list
-  if @history.redo(edit version) { @saved.set(version) }
+  if @history.redo(edit version) { _ = save(list => list = copy version) }
 }
 
-// Undo would erase what another tab has done, so a change from there ends the history.
-fn follow_another_tab() {
-  @history.clear()
-  forget_choice_unless_in(@list)
-}
-
-// The id of a reader who has left may be given to one who joins, who mustn't be taken for them.
-fn forget_choice_unless_in(version: Waitlist) {
-  if @choice is :reader(id) and not version.readers.any(reader => reader.id == id) {
-    @choice = :last_in_line
-  }
+// Nothing else writes the list. This returns it as it was before the change.
+fn save(make_change: pure fn(edit Waitlist)) -> Waitlist {
+  @saved.change(list => {
+    before = copy list
+    make_change(edit list)
+    if list != before { list.retire_ids_of(before) }
+    before
+  })
 }
 
 pub fn switch_to(book: Waitlist) {

@@ -72,7 +72,7 @@ test "names that don't all fit are refused, and stay in the field" {
 }
 
 type Place = Int where 0 <= it <= 5
-type Edit = add_two | resize(Place) | rename(Place) | remove(Place) | choose(Place) | undo
+type Edit = add_two | resize(Place) | rename(Place) | remove(Place) | choose(Place) | undo | redo
 type Edits = List<Edit> where it.size <= 10
 
 // No two people ever have the same number, even once one of them has left.
@@ -90,7 +90,7 @@ test "the queue and the chosen reader agree with a plain list, through any edits
   tab.store(:local, "waitlist", two_readers)
   tab.visit("/")
   var queue: List<Person> = [Person { number: 0, name: "Amara" }, Person { number: 1, name: "Ben" }]
-  var earlier = List<List<Person>>(), chosen: Int? = none
+  var earlier = List<List<Person>>(), later = List<List<Person>>(), chosen: Int? = none
   for at, step in edits {
     (before, number) = (copy queue, 10 * (at + 1))
     match step {
@@ -121,15 +121,19 @@ test "the queue and the chosen reader agree with a plain list, through any edits
       }
       :undo => if earlier.pop() is some(version) {
         tab.click("Undo")
+        later.push(queue)
         queue = version
-        if not queue.any(person => person.number == chosen) { chosen = none }
+      }
+      :redo => if later.pop() is some(version) {
+        tab.click("Redo")
+        earlier.push(queue)
+        queue = version
       }
     }
 
-    // A chosen reader who has left is only chosen again if the next change is undoing that.
-    if step is not :undo and queue != before {
-      if not before.any(person => person.number == chosen) { chosen = none }
+    if step is not :undo and step is not :redo and queue != before {
       earlier.push(before)
+      later.clear()
     }
 
     names = List.filled_by(queue.size, place => shown_name(queue, place))
@@ -140,7 +144,7 @@ test "the queue and the chosen reader agree with a plain list, through any edits
         List.filled_by(names.size, place => "{place + 1} {names[place]}")
       }
 
-    // Once the chosen reader has left, the page goes back to the last in line.
+    // While the chosen reader is out of the queue, the page goes back to the last in line.
     place = queue.find_where(person => person.number == chosen) else queue.size - 1
     expect tab.has_text(css(".answer h2"), "{names.get(place) else "A new reader"} can expect")
   }
@@ -164,7 +168,7 @@ test "a chosen reader who is removed by mistake is chosen again by Undo" {
   expect tab.texts(css(".answer h2")) == ["Grace can expect a turn in 38 days."]
 }
 
-test "a reader whom Undo brings back isn't taken for a chosen one who had their id" {
+test "a reader whom Undo brings back isn't taken for a chosen one who had their place" {
   tab = open_tab("/")
   tab.type("Readers waiting", "12")
   tab.press("enter")

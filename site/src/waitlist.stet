@@ -59,6 +59,8 @@ pub type Waitlist {
   pub terms: Terms = Terms {},
   pub offers: Offers = Offers {},
   pub target: Target = :within(42),
+  // Ids up to this one are never given out again, since a tab may still mean someone by them.
+  pub readonly retired_id: Int = 0,
 } where @readers.size <= max_readers
   // An edit finds its reader or its copy by id, so two that shared one would be mixed up.
   claim every later in 0..@readers.size {
@@ -96,9 +98,41 @@ pub fn Waitlist.new(
 
 // The terms, the prices and the target are the library's, and carry over from one book to the next.
 pub fn Waitlist.switch_to(edit self, book: Waitlist) {
-  claim self == Waitlist { ..book, terms: old @terms, offers: old @offers, target: old @target }
+  claim self == Waitlist { ..old self, title: book.title, readers: @readers, holdings: @holdings }
 
-  self = Waitlist { ..self, title: book.title, readers: book.readers, holdings: book.holdings }
+  // The readers and the copies are the book's, under ids that nobody has had.
+  claim @readers.size == book.readers.size and @holdings.size == book.holdings.size
+  claim every place, reader in @readers {
+    reader.name == book.readers[place].name and reader.id > @retired_id
+  }
+
+  claim every at, holding in @holdings {
+    holding == Holding { ..book.holdings[at], id: holding.id } and holding.id > @retired_id
+  }
+
+  (readers, holdings, first_id) = (book.readers, book.holdings, @highest_id() + 1)
+  self = Waitlist {
+    ..self,
+    title: book.title,
+    readers: List.filled_by(readers.size, at => Reader { ..readers[at], id: first_id + at }),
+    holdings: List.filled_by(holdings.size, at => Holding { ..holdings[at], id: first_id + at }),
+  }
+}
+
+// A list that replaces an earlier one calls this, so that it gives out none of that one's ids.
+pub fn Waitlist.retire_ids_of(edit self, earlier: Waitlist) {
+  claim self == Waitlist { ..old self, retired_id: @retired_id }
+  claim @retired_id >= earlier.retired_id
+  claim every reader in earlier.readers { reader.id <= @retired_id }
+  claim every holding in earlier.holdings { holding.id <= @retired_id }
+
+  @retired_id = max(@retired_id, earlier.highest_id())
+}
+
+fn Waitlist.highest_id(self) -> Int {
+  reader = @readers.map(one => one.id).max() else 0
+  holding = @holdings.map(one => one.id).max() else 0
+  max(max(reader, holding), @retired_id)
 }
 
 // Puts these people at the back of the queue. If they don't all fit, nobody is added.
@@ -115,9 +149,10 @@ pub fn Waitlist.add_readers(edit self, names: [Text]) -> ignorable Bool {
   }
 
   claim self == Waitlist { ..old self, readers: @readers }
+  claim every place in old @readers.size..@readers.size { @readers[place].id > @retired_id }
 
   if @readers.size + names.size > max_readers { return false }
-  first_id = (@readers.map(reader => reader.id).max() else 0) + 1
+  first_id = @highest_id() + 1
   @readers.append(List.filled_by(names.size, at => Reader { id: first_id + at, name: names[at] }))
   true
 }
@@ -126,7 +161,11 @@ pub fn Waitlist.add_readers(edit self, names: [Text]) -> ignorable Bool {
 pub fn Waitlist.resize_queue(edit self, size: QueueSize) {
   claim self == Waitlist { ..old self, readers: @readers } and @readers.size == size
   claim every place, reader in @readers {
-    if place < old @readers.size { reader == (old @readers)[place] } else { reader.name == "" }
+    if place < old @readers.size {
+      reader == (old @readers)[place]
+    } else {
+      reader.name == "" and reader.id > @retired_id
+    }
   }
 
   if size < @readers.size { return @readers.truncate(size) }
@@ -187,11 +226,12 @@ pub fn Waitlist.add_holding(edit self, is_electronic: Bool) {
   claim self == Waitlist { ..old self, holdings: @holdings }
   claim @holdings[..@holdings.size - 1] == old @holdings
 
+  claim @holdings[@holdings.size - 1].id > @retired_id
   claim @holdings[@holdings.size - 1].due is none
   claim @holdings[@holdings.size - 1].format
     == if is_electronic { Format.electronic(@offers.license_loans) } else { Format.print }
 
-  id = (@holdings.map(holding => holding.id).max() else 0) + 1
+  id = @highest_id() + 1
   format: Format = if is_electronic { :electronic(@offers.license_loans) } else { :print }
   @holdings.push(Holding { id, format })
 }
