@@ -53,6 +53,30 @@ test "two tabs edit one list, and neither can undo the other's work" {
   expect first.is_disabled("Undo") and not second.is_disabled("Undo")
 }
 
+const emma = `{"title":"Emma","readers":[{"id":20,"name":"Pia"}]}`
+
+test "Undo and Redo don't erase a list that this tab hadn't heard of" {
+  button = each("Undo", "Redo")
+  tab = open_tab("/")
+  for step in ["Remove Ben", "Remove Dev", "Undo"] { tab.click(step) }
+  tab.store(:local, "waitlist", emma, is_heard: false)
+  tab.click(button)
+  expect tab.value("Book") == "Emma" and tab.is_disabled("Undo") and tab.is_disabled("Redo")
+  expect tab.is_visible("Another tab has changed the list, so that step is gone.")
+  tab.reload()
+  expect tab.value("Book") == "Emma"
+}
+
+test "Undo brings back a list that this tab cleared before hearing of it" {
+  tab = open_tab("/")
+  tab.click("Remove Ben")
+  tab.store(:local, "waitlist", emma, is_heard: false)
+  tab.click("Start a new list")
+  expect tab.is_enabled("Undo")
+  tab.click("Undo")
+  expect tab.value("Book") == "Emma" and tab.is_disabled("Undo")
+}
+
 test "a saved list that can't be read gives way to the example" {
   tab = open_tab("/")
   tab.store(:local, "waitlist", `{"terms":{"loan_days":0}}`)
