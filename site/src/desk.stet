@@ -3,6 +3,7 @@ import locale
 import storage
 import time { Date }
 import extra/undo { History }
+import widgets/toasts
 import ./example { example }
 import ./forecast { Outlook, Plan, Situation }
 import ./options { Lever, goal_for }
@@ -56,12 +57,21 @@ pub fn change(make_change: pure fn(edit Waitlist)) {
 
 pub fn undo() {
   var version = copy @list
-  if @history.undo(edit version) { _ = save(list => list = copy version) }
+  if @history.undo(edit version) { restore(version) }
 }
 
 pub fn redo() {
   var version = copy @list
-  if @history.redo(edit version) { _ = save(list => list = copy version) }
+  if @history.redo(edit version) { restore(version) }
+}
+
+// Another tab may have saved a list that this one hasn't heard of yet, and that one has to stay.
+fn restore(version: Waitlist) {
+  seen = copy @list
+  before = save(list => if list == seen { list = copy version })
+  if before != seen {
+    toasts.show("Another tab has changed the list, so that step is gone.")
+  }
 }
 
 // Nothing else writes the list. This returns it as it was before the change.

@@ -115,6 +115,8 @@ test "the page still works when nothing can be saved" {
   tab.click("Remove Ben")
   expect tab.count(css(".bar")) == 13
   expect tab.has_text(css("#notices"), "save")
+  tab.click("Undo")
+  expect tab.count(css(".bar")) == 14
 }
 
 test "a plan for one book isn't carried over to the next" {
