@@ -71,6 +71,14 @@ test "names that don't all fit are refused, and stay in the field" {
   expect tab.value("Readers waiting") == "14" and tab.value("Names to add").lines().size == 487
 }
 
+test "names that are yet to be added are still there after a look at the copies" {
+  tab = open_tab("/")
+  tab.paste("Names to add", "Pia\nQuinn")
+  tab.click("Copies (4)")
+  tab.click("Queue (14)")
+  expect tab.value("Names to add") == "Pia\nQuinn"
+}
+
 type Place = Int where 0 <= it <= 5
 type Edit = add_two | resize(Place) | rename(Place) | remove(Place) | choose(Place) | undo | redo
 type Edits = List<Edit> where it.size <= 10
