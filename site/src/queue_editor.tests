@@ -1,5 +1,8 @@
 // The top of app.tests says when the example's copies come free.
+import json
 import test_tabs { css, open_blank_tab, open_tab }
+import ./samples { queue_of }
+import ./waitlist { Waitlist }
 
 with test_tabs
 
@@ -77,6 +80,34 @@ test "names that are yet to be added are still there after a look at the copies"
   tab.click("Copies (4)")
   tab.click("Queue (14)")
   expect tab.value("Names to add") == "Pia\nQuinn"
+}
+
+// The last of these is a save that this tab hasn't heard of, which leaves no room for the names.
+type Detour = copies | loans | undo | new_list | other_tab | queue_filled_elsewhere
+
+test "a typed name is in the queue or still in its field, whatever comes before Add" {
+  set_time_limit(120s)
+  tab = open_tab("/")
+  tab.click("Remove Ben")
+  tab.paste("Names to add", "Pia")
+  detour = Detour.all[each(0..Detour.all.size)]
+  match detour {
+    :copies => tab.click("Copies (4)")
+    :loans => tab.click("Loans")
+    :undo => tab.click("Undo")
+    :new_list => tab.click("Start a new list")
+    :other_tab => open_tab("/").click("Remove Dev")
+    :queue_filled_elsewhere => {
+      full = json.encode(Waitlist(readers: queue_of(max_readers)))
+      tab.store(:local, "waitlist", full, is_heard: false)
+    }
+  }
+
+  tab.click(css("[role=tab]:first-child"))
+  tab.press_in("Names to add", "enter")
+  has_room = detour != :queue_filled_elsewhere
+  expect tab.count("Remove Pia") == if has_room { 1 } else { 0 }
+  expect tab.value("Names to add") == if has_room { "" } else { "Pia" }
 }
 
 type Place = Int where 0 <= it <= 5
