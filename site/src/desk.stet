@@ -49,10 +49,13 @@ pub live name = words.name_at(@list.readers, @place)
 // The chosen reader's wait as things stand, with no plan.
 pub live wait = @now.wait(Plan {}, @place)
 
-// Every edit comes through here, so that it's saved and can be undone.
-pub fn change(make_change: pure fn(edit Waitlist)) {
+// Every edit comes through here, so that it's saved and can be undone. This returns false if the
+// edit changed nothing.
+pub fn change(make_change: pure fn(edit Waitlist)) -> ignorable Bool {
   before = save(make_change)
-  if before != @list { @history.record(before) }
+  if before == @list { return false }
+  @history.record(before)
+  true
 }
 
 pub fn undo() {

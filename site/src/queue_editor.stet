@@ -76,16 +76,17 @@ action show_the_back_of_the_queue() {
   Window.scroll_into_view("reader-{last.id}")
 }
 
+// This outlasts its field, which goes while the copies or the loans are shown.
+var typed = ""
+
 view AddReaders() {
-  var typed = ""
   live names: List<Text> =
     @typed.lines().map(line => Text(unicode.trim(line))).filter(name => not name.is_empty())
   live room = max_readers - desk.list.readers.size
 
   fn add() {
     joining = @names
-    if joining.size > @room { return }
-    desk.change(list => list.add_readers(joining))
+    if not desk.change(list => list.add_readers(joining)) { return }
     @typed = ""
     show_the_back_of_the_queue()
   }
