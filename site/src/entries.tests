@@ -156,3 +156,30 @@ test "an entry changes its own copy alone, after others have come and gone" {
   expect tab.texts(css(".state"))
     == ["due in 9 days", "due in 17 days", "due in 7 days", "due in 3 days", "on the shelf"]
 }
+
+// Print 3 is due on March 18, and the keys go to the month, the day and the year in turn.
+test "a date that doesn't exist is refused, and leaves the due date as it was" {
+  tab = open_section("Copies (4)")
+  tab.focus("Print 3: due back")
+  for key in ["4", "3", "1"] { tab.press(key) }
+  tab.click("Book")
+  expect tab.has_text(css("#notices"), "Print 3: due back: ")
+  expect tab.texts(css(".state"))[2] == "due in 17 days"
+  expect tab.value("Print 3: due back") == "2027-03-18" and tab.is_disabled("Undo")
+}
+
+test "one Undo takes back a date that was typed" {
+  tab = open_section("Copies (4)")
+  tab.focus("Print 3: due back")
+  for key in ["4", "2", "5", "enter"] { tab.press(key) }
+  expect tab.texts(css(".state"))[2] == "due in 55 days"
+  tab.click("Undo")
+  expect tab.value("Print 3: due back") == "2027-03-18"
+}
+
+test "stepping the count down and back up drops nobody" {
+  tab = open_tab("/")
+  tab.focus("Readers waiting")
+  for key in ["down", "up", "enter"] { tab.press(key) }
+  expect tab.texts(css(".answer h2")) == ["Nadia can expect a turn in 98 days."]
+}
