@@ -1,0 +1,56 @@
+// A browser reports each date that the keys pass through, and each step of a number, as a change.
+// The list should only ever get the entry that the person ends on. These run in Chromium.
+import random
+import test_tabs { BrowserTab, css, open_tab }
+
+with test_tabs
+
+const keys: List<Text> = ["0", "1", "3", "9", "up", "down", "right", "backspace"]
+
+test "a date is saved once, on Enter or on leaving it, whatever keys led to it" {
+  set_time_limit(120s)
+  (field, seed) = (each("Print 1: due back", "License 1: due back", "Target date"), each(0..3))
+  tab = open_tab("/")
+  tab.click("Copies (4)")
+
+  // A new kind of date field has to be listed above.
+  expect tab.count(css("input[type=date]")) == 5
+
+  var rng = random.new(seed)
+  before = tab.value(field)
+  for round in 0..4 {
+    tab.focus(field)
+    for _ in 0..4 {
+      tab.press(keys[rng.below(keys.size)])
+      expect tab.is_disabled("Undo")
+    }
+
+    // An entry that's incomplete or impossible reads as blank.
+    entry = tab.value(field)
+    if round % 2 == 0 { tab.press("enter") }
+    tab.click("Book")
+    if entry >= "1000" and entry != before {
+      expect tab.value(field) == entry
+      tab.click("Undo")
+    }
+
+    expect tab.value(field) == before and tab.is_disabled("Undo")
+  }
+}
+
+test "the queue keeps everyone up to the count that the arrow keys end on" {
+  set_time_limit(120s)
+  tab = open_tab("/")
+  everyone = tab.texts(css(".bar"))
+  var rng = random.new(each(0..4)), count = 14
+  tab.focus("Readers waiting")
+  for _ in 0..10 {
+    is_up = rng.below(2) == 0
+    tab.press(if is_up { "up" } else { "down" })
+    count += if is_up { 1 } else { -1 }
+  }
+
+  tab.press("enter")
+  kept = min(count, 14)
+  expect tab.count(css(".bar")) == count and tab.texts(css(".bar"))[..kept] == everyone[..kept]
+}
