@@ -1,4 +1,5 @@
 // Sets a target for the chosen reader's wait, and compares the ways to meet it.
+import ./date_field { DateField }
 import ./desk
 import ./option_card { OptionCard }
 import ./options { cheaper_purchase, compare }
@@ -55,12 +56,10 @@ view TargetFields() {
     if desk.today.plus_days(desk.goal.days) is some(deadline) {
       <label>
         "or by"
-        <input
-          type="date"
-          aria-label="Target date"
-          max="9999-12-31"
-          value={deadline}
-          on.change={desk.change(list => list.target = :by_date(value))}
+        <DateField
+          label="Target date"
+          date={deadline}
+          on.finish={if value is some(date) { desk.change(list => list.target = :by_date(date)) }}
         />
       </label>
     }

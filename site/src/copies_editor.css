@@ -8,6 +8,6 @@ header { display: flex; gap: 0.4rem; align-items: center; color: var(--print) }
 
 .fields { display: grid; grid-auto-flow: column; grid-template-columns: 11rem; grid-auto-columns: minmax(0, 1fr); gap: 0.6rem }
 .fields label { gap: 0.15rem; font-size: 0.8rem }
-.fields input { width: 100% }
+.fields :global(input) { width: 100% }
 
 .adders { display: grid; grid-template-columns: 1fr 1fr; gap: 0.5rem }

@@ -1,6 +1,7 @@
 // Edits the copies that the library owns, and when each is due back.
 import icons { Icon }
 import ./chart { copy_names }
+import ./date_field { DateField }
 import ./desk
 import ./forecast { days_until }
 import ./waitlist { Holding }
@@ -56,12 +57,10 @@ view CopyRow(holding: Holding, name: Str) {
     <div class="fields">
       <label>
         "Due back"
-        <input
-          type="date"
-          aria-label="{name}: due back"
-          max="9999-12-31"
-          value={holding.due}
-          on.change={desk.change(list => list.set_due_date(holding.id, value))}
+        <DateField
+          label="{name}: due back"
+          date={holding.due}
+          on.finish={desk.change(list => list.set_due_date(holding.id, value))}
         />
       </label>
       if holding.format is :electronic(left) {

@@ -11,7 +11,7 @@ fn open_section(label: Str) -> BrowserTab {
 
 fn enter(tab: BrowserTab, field: Str, text: Str) {
   tab.type(field, text)
-  tab.press("tab")
+  tab.focus("Book")
 }
 
 fn waits(tab: BrowserTab) -> List<Text> { tab.texts(css(".stamp .wait")) }
@@ -163,7 +163,7 @@ test "a date that doesn't exist is refused, and leaves the due date as it was" {
   tab.focus("Print 3: due back")
   for key in ["4", "3", "1"] { tab.press(key) }
   tab.click("Book")
-  expect tab.has_text(css("#notices"), "Print 3: due back: ")
+  expect tab.is_visible("Print 3: due back: Enter a real date, with its year in full.")
   expect tab.texts(css(".state"))[2] == "due in 17 days"
   expect tab.value("Print 3: due back") == "2027-03-18" and tab.is_disabled("Undo")
 }

@@ -1,7 +1,7 @@
 // A browser reports each date that the keys pass through, and each step of a number, as a change.
 // The list should only ever get the entry that the person ends on. These run in Chromium.
 import random
-import test_tabs { BrowserTab, css, open_tab }
+import test_tabs { css, open_tab, wait }
 
 with test_tabs
 
@@ -25,7 +25,9 @@ test "a date is saved once, on Enter or on leaving it, whatever keys led to it" 
       expect tab.is_disabled("Undo")
     }
 
-    // An entry that's incomplete or impossible reads as blank.
+    // The browser turns a lone 0 into 01 on moving past it. An entry that's still incomplete, or
+    // impossible, reads as blank.
+    tab.press("right")
     entry = tab.value(field)
     if round % 2 == 0 { tab.press("enter") }
     tab.click("Book")
@@ -36,6 +38,18 @@ test "a date is saved once, on Enter or on leaving it, whatever keys led to it" 
 
     expect tab.value(field) == before and tab.is_disabled("Undo")
   }
+}
+
+test "a day that's picked from the calendar counts at once" {
+  tab = open_tab("/")
+  tab.click("Copies (4)")
+  box = tab.bounding_box("Print 1: due back")
+  tab.point_at("Print 1: due back", box.width - 20.0, box.height / 2.0)
+  tab.pointer_down()
+  tab.pointer_up()
+  wait(1s)
+  for key in ["right", "enter"] { tab.press(key) }
+  expect tab.texts(css(".state"))[0] == "due in 3 days"
 }
 
 test "the queue keeps everyone up to the count that the arrow keys end on" {

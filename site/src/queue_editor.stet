@@ -7,20 +7,9 @@ import ./waitlist { QueueSize, Reader, max_readers }
 import ./words
 
 pub view QueueEditor() {
-  live size: QueueSize = desk.list.readers.size
-
   <div class="stack">
-    <label class="count">
-      "Readers waiting"
-      <input
-        type="number"
-        min="0"
-        max={max_readers}
-        value={@size}
-        on.change={desk.change(list => list.resize_queue(value))}
-      />
-    </label>
-    if @size == 0 {
+    <Count/>
+    if desk.list.readers.is_empty() {
       <p class="muted">
         "Nobody is waiting. Enter how many readers there are, or add them by name."
       </p>
@@ -39,6 +28,42 @@ pub view QueueEditor() {
     }
     <AddReaders/>
   </div>
+}
+
+// The arrows report each step as a change, and stepping back up wouldn't bring a name back. So a
+// count that would drop one waits for Enter, or for the field to be left.
+view Count() {
+  var held: QueueSize? = none
+  live size: QueueSize = desk.list.readers.size
+  live shown: QueueSize = @held else @size
+
+  fn resize(count: QueueSize) {
+    @held = none
+    if count != @size { desk.change(list => list.resize_queue(count)) }
+  }
+
+  fn step_to(count: QueueSize) {
+    drops_a_name = desk.list.readers[min(count, @size)..].any(reader => reader.name != "")
+    if drops_a_name { @held = count } else { resize(count) }
+  }
+
+  // The field itself refuses any other text, and says why.
+  fn finish(text: Str) {
+    if text.to_int() is some(number) and QueueSize.of(number) is some(count) { resize(count) }
+  }
+
+  <label class="count" on.focusout={@held = none}>
+    "Readers waiting"
+    <input
+      type="number"
+      min="0"
+      max={max_readers}
+      value={@shown}
+      on.change={step_to(value)}
+      on.keydown.enter={finish(value)}
+      on.blur={finish(value)}
+    />
+  </label>
 }
 
 // A row that has just been removed has no place, and is drawn no more.
