@@ -1,5 +1,5 @@
 // The top of app.tests says when the example's copies come free.
-import test_tabs { BrowserTab, css, open_tab, wait }
+import test_tabs { BrowserTab, css, open_tab, role, wait }
 
 with test_tabs
 
@@ -78,4 +78,14 @@ test "the shaded range follows the plan that's being tried" {
   tab.click("One more license")
   wait(1s)
   expect days_covered(tab, ".field .range") == (60.0, 76.0)
+}
+
+test "the keyboard can find out which copy a reader gets, and when a copy is expected back" {
+  tab = open_tab("/")
+  tab.type("Place in line", "6")
+  expect tab.screen().contains("Grace has Print 2 from Apr 8, 2027 to May 4, 2027.")
+  tab.focus("Chart of loans")
+  tab.press("tab")
+  wait(1s)
+  expect tab.texts(role(:tooltip)) == ["Expected back Mar 6, 2027"]
 }
