@@ -89,3 +89,34 @@ test "the keyboard can find out which copy a reader gets, and when a copy is exp
   wait(1s)
   expect tab.texts(role(:tooltip)) == ["Expected back Mar 6, 2027"]
 }
+
+test "all that the chart's tooltips say can be seen by using only the keyboard" {
+  set_time_limit(120s)
+  tab = open_tab("/")
+  for _ in 0..each(0, 2) { tab.click("One more print copy") }
+
+  // The slider goes through the readers, and Tab goes through the chart.
+  var seen = ""
+  for place in 0..14 {
+    tab.type("Place in line", "{place}")
+    seen.add(tab.texts(css("#timeline p")).join(" "))
+  }
+
+  tab.focus("Chart of loans")
+  for _ in 0..8 {
+    tab.press("tab")
+    wait(1s)
+    seen.add(tab.texts(role(:tooltip)).join(" "))
+  }
+
+  lanes = tab.count(css(".track"))
+  parts = List.filled_by(lanes, at => ":nth-child({at + 1} of .track) [data-tip]")
+    + List.filled_by(14, at => ":nth-child({at + 1} of .bar)")
+
+  // Any new part that has a tooltip has to be listed above.
+  expect tab.count(css("#timeline [data-tip]")) == parts.size
+  for part in parts {
+    tip = tab.attribute(css(part), "data-tip") else panic("each of these has a tooltip")
+    expect seen.contains(tip)
+  }
+}
