@@ -73,6 +73,7 @@
 
 .busy { container-type: inline-size; background: var(--muted); color: var(--muted-foreground) }
 .busy { clip-path: polygon(0 0, calc(100% - var(--point)) 0, 100% 50%, calc(100% - var(--point)) 100%, 0 100%) }
+.busy:focus-visible { outline-offset: -3px }
 .busy.on-order { font-style: italic }
 
 @container (width < 4.4rem) {
@@ -100,6 +101,7 @@
   color: var(--muted-foreground);
 }
 
+.story { margin: 0.5rem 0 0; overflow-wrap: anywhere }
 .alert { margin: 0.75rem 0 0 }
 
 .legend { display: flex; flex-wrap: wrap; gap: 0.25rem 1.1rem; margin: 0.75rem 0 0; padding: 0; list-style: none; font-size: 0.8rem; color: var(--muted-foreground) }

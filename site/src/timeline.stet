@@ -28,6 +28,7 @@ pub view Timeline() {
       <p class="empty">"Add a copy to see who has it when."</p>
     } else {
       <Plot/>
+      if @layout.bars.get(desk.place) is some(bar) { <p class="story">"{story_of(bar)}."</p> }
       <Unserved/>
       <Legend/>
     }
@@ -78,7 +79,10 @@ view Plot() {
       }
       <Range/>
       <TargetLine/>
-      for at, lane in @layout.lanes key at { <Track lane={lane}/> }
+      for at, lane in @layout.lanes key at {
+        // The copies on order all come on one day, so the Tab key stops at just the first of them.
+        <Track lane={lane} is_tab_stop={at <= desk.list.holdings.size}/>
+      }
       for bar in @layout.bars key bar.place {
         <LoanBar
           bar={bar}
@@ -132,8 +136,9 @@ view LaneName(lane: Lane) {
   </div>
 }
 
-view Track(lane: Lane) {
-  arrival = if lane.is_new { "Delivered" } else { "Expected back" }
+view Track(lane: Lane, is_tab_stop: Bool) {
+  how = if lane.is_new { "Delivered" } else { "Expected back" }
+  arrival = "{how} {words.date(desk.today, lane.free_on)}"
 
   <div class="track">
     if lane.free_on > 0 {
@@ -141,7 +146,10 @@ view Track(lane: Lane) {
         class="busy"
         class.on-order={lane.is_new}
         style.width="{across(lane.free_on)}%"
-        data-tip="{arrival} {words.date(desk.today, lane.free_on)}"
+        role="img"
+        tabindex={if is_tab_stop { 0 } else { -1 }}
+        aria-label="{lane.name}: {arrival}"
+        data-tip={arrival}
       >
         <span>
           if lane.is_new { "On order" } else { "On loan" }
@@ -154,11 +162,18 @@ view Track(lane: Lane) {
   </div>
 }
 
-// The slider reaches every reader from the keyboard, so the bars aren't stops for the Tab key.
+fn story_of(bar: Bar) -> Text {
+  name = words.name_at(desk.list.readers, bar.place)
+  (from, to) = (words.date(desk.today, bar.from), words.date(desk.today, bar.to))
+  "{name} has {@layout.lanes[bar.lane].name} from {from} to {to}"
+}
+
+// The slider reaches every reader from the keyboard, and the chosen one's story is under the chart.
+// So the bars aren't stops for the Tab key.
 view LoanBar(bar: Bar, on.choose) {
   name = words.name_at(desk.list.readers, bar.place)
   lane = @layout.lanes.get(bar.lane) else return
-  story = "{name} has {lane.name} from {words.date(desk.today, bar.from)} to {words.date(desk.today, bar.to)}"
+  story = story_of(bar)
   length = F64(bar.to - bar.from)
 
   <button
