@@ -1,5 +1,5 @@
 .target { display: flex; flex-wrap: wrap; gap: 0.5rem }
-.target label, .currency { display: flex; gap: 0.5rem; align-items: center; white-space: nowrap }
+.target :global(label), .currency { display: flex; gap: 0.5rem; align-items: center; white-space: nowrap }
 .target input[type="number"] { width: 5rem }
 
 .standing { margin: 0 0 0.75rem; color: var(--muted-foreground) }

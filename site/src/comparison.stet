@@ -54,14 +54,12 @@ view TargetFields() {
       "days,"
     </label>
     if desk.today.plus_days(desk.goal.days) is some(deadline) {
-      <label>
-        "or by"
-        <DateField
-          label="Target date"
-          date={deadline}
-          on.finish={if value is some(date) { desk.change(list => list.target = :by_date(date)) }}
-        />
-      </label>
+      <DateField
+        caption="or by"
+        label="Target date"
+        date={deadline}
+        on.finish={if value is some(date) { desk.change(list => list.target = :by_date(date)) }}
+      />
     }
   </div>
 }

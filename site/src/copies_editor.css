@@ -7,7 +7,7 @@ header { display: flex; gap: 0.4rem; align-items: center; color: var(--print) }
 .state { flex: 1; color: var(--muted-foreground) }
 
 .fields { display: grid; grid-auto-flow: column; grid-template-columns: 11rem; grid-auto-columns: minmax(0, 1fr); gap: 0.6rem }
-.fields label { gap: 0.15rem; font-size: 0.8rem }
+.fields :global(label) { gap: 0.15rem; font-size: 0.8rem }
 .fields :global(input) { width: 100% }
 
 .adders { display: grid; grid-template-columns: 1fr 1fr; gap: 0.5rem }

@@ -55,14 +55,12 @@ view CopyRow(holding: Holding, name: Str) {
       </button>
     </header>
     <div class="fields">
-      <label>
-        "Due back"
-        <DateField
-          label="{name}: due back"
-          date={holding.due}
-          on.finish={desk.change(list => list.set_due_date(holding.id, value))}
-        />
-      </label>
+      <DateField
+        caption="Due back"
+        label="{name}: due back"
+        date={holding.due}
+        on.finish={desk.change(list => list.set_due_date(holding.id, value))}
+      />
       if holding.format is :electronic(left) {
         <label>
           "Loans left"

@@ -6,7 +6,8 @@
 import time { Date }
 import widgets/toasts
 
-pub view DateField(label: Str, date: Date?, on.finish: Date?) {
+// The caption is shown, and the label names the field in full.
+pub view DateField(caption: Str, label: Str, date: Date?, on.finish: Date?) {
   var is_keying = false
   var held: Date? = none
   live shown: Date? = if @held is none { date } else { @held }
@@ -23,11 +24,12 @@ pub view DateField(label: Str, date: Date?, on.finish: Date?) {
     toasts.show("{label}: Enter a real date, with its year in full.", kind: :error)
   }
 
-  <span
+  <label
     on.keydown={@is_keying = true}
     on.keyup={@is_keying = false}
     on.pointerdown={@is_keying = false}
   >
+    {caption}
     <input
       type="date"
       aria-label={label}
@@ -37,5 +39,5 @@ pub view DateField(label: Str, date: Date?, on.finish: Date?) {
       on.keydown.enter={finish(value)}
       on.blur={finish(value)}
     />
-  </span>
+  </label>
 }

@@ -64,6 +64,13 @@ test "every tab, field and button of the entries is whole and within the mouse's
   }
 }
 
+test "a license's two fields are side by side, and level" {
+  tab = open_list(list_of(1, 3))
+  tab.click("Copies (3)")
+  (due, left) = (tab.bounding_box("License 1: due back"), tab.bounding_box("License 1: loans left"))
+  expect due.y == left.y and due.x + due.width < left.x
+}
+
 // The least room between one of these elements and the next, in pixels across.
 fn least_gap(tab: BrowserTab, target: Str) -> F64 {
   boxes = tab.bounding_boxes(target)

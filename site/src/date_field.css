@@ -1,1 +1,0 @@
-span { display: contents }
