@@ -78,3 +78,11 @@ test "nothing that a person does at random breaks the page" {
   set_time_limit(120s)
   open_tab("/").run_random_steps(60)
 }
+
+test "a reader who goes by an e-mail address doesn't make the page too wide for a phone" {
+  tab = open_tab("/")
+  tab.resize(320, 700)
+  tab.type("Name of the 14th reader", "nadia.wojciechowska.vanderberg@students.example.edu")
+  tab.press("enter")
+  expect not tab.overflows_horizontally(css("html"))
+}
