@@ -111,3 +111,21 @@ test "no number on a card's bars runs into the next" {
     }
   }
 }
+
+// With three copies the last reader misses the target, with none they get no turn, and with twelve
+// they meet it. Each of those has its own sentences.
+test "a name or a title of any length stays inside its part of the page" {
+  set_time_limit(120s)
+  word = "W".repeat(200)
+  var list = list_of(11, each(0, 3, 12))
+  list.title = word
+  list.add_readers([word])
+  tab = open_list(list)
+  tab.click("One more license")
+  for width in [320, 784, 1280] {
+    tab.resize(width, 800)
+    for part in ["html", ".answer", ".entries", "#timeline", ".standing", ".everyone"] {
+      expect not tab.overflows_horizontally(css(part))
+    }
+  }
+}
