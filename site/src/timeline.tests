@@ -120,3 +120,27 @@ test "all that the chart's tooltips say can be seen by using only the keyboard" 
     expect seen.contains(tip)
   }
 }
+
+fn open_long_queue() -> BrowserTab {
+  tab = open_tab("/")
+  tab.resize(1280, 800)
+  tab.type("Readers waiting", "200")
+  tab.press("enter")
+  wait(1s)
+  tab
+}
+
+fn is_chosen_bar_in_sight(tab: BrowserTab) -> Bool {
+  (names, plot) = (tab.bounding_box(css(".names")), tab.bounding_box(css(".plot")))
+  bar = tab.bounding_box(css(".bar[aria-pressed=true]"))
+  bar.overlaps(plot) and bar.x + bar.width > names.x + names.width
+}
+
+test "the chart follows the chosen bar, even after it has been clicked again" {
+  set_time_limit(120s)
+  tab = open_long_queue()
+  tab.click(css(".bar[aria-pressed=true]"))
+  tab.click("One more print copy")
+  wait(1s)
+  expect is_chosen_bar_in_sight(tab)
+}
