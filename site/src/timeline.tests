@@ -144,3 +144,33 @@ test "the chart follows the chosen bar, even after it has been clicked again" {
   wait(1s)
   expect is_chosen_bar_in_sight(tab)
 }
+
+// Each of these but the first moves the chosen bar.
+type Nudge = click_it | choose_another | other_outlook | more_copies | shorter_loans | slower_pickup
+
+test "the chosen bar is in sight after any two changes" {
+  set_time_limit(120s)
+  nudges = Nudge.all
+  first = nudges[each(0..nudges.size)]
+  tab = open_long_queue()
+  tab.click("Loans")
+  for at, second in nudges {
+    for nudge in [first, second] {
+      match nudge {
+        :click_it => tab.click(css(".bar[aria-pressed=true]"))
+        :choose_another => tab.type("Place in line", "{190 - 20 * at}")
+        :other_outlook =>
+          tab.click(css(".segmented button", text: if at % 2 == 0 { "Late" } else { "Early" }))
+        :more_copies => tab.click("One more print copy")
+        :shorter_loans => tab.click("Loans a day shorter")
+        :slower_pickup => {
+          tab.type("Time to pick up", "{10 * (at + 1)}")
+          tab.press("enter")
+        }
+      }
+
+      wait(1s)
+      expect is_chosen_bar_in_sight(tab)
+    }
+  }
+}
