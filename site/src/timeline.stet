@@ -87,7 +87,7 @@ view Plot() {
         <LoanBar
           bar={bar}
           on.choose={
-            @clicked = bar.place
+            if bar.place != desk.place { @clicked = bar.place }
             desk.choose(bar.place)
           }
         />
