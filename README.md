@@ -13,18 +13,20 @@ It's written in Stet, whose pages are experimental. It has only been tried in Ch
 
 The page opens on an example. Change that, or press **Start a new list**.
 
-1. Enter the **queue** as a count or as names, the **copies** with their due dates, and the terms of the **loans**. A field takes effect when you press Enter or leave it. A number that's refused changes nothing, and a notice says what would do: a price has at most two decimal places, and other numbers are whole. Each change is saved, and can be undone until the page is reloaded or another tab changes the list.
-2. Choose a reader by the slider, the chart or the table. The card gives their early, typical and late dates, and copies a note to send them. The slider's last stop is someone who joins today. If the chosen reader leaves the queue, the page goes back to the last in line.
+1. Enter the **queue** as a count or as names, the **copies** with their due dates, and the terms of the **loans**. What you type takes effect when you press Enter or leave the field. A day from the calendar counts at once, and so does a number's arrow, unless it would drop a named reader. A number or a date that's refused changes nothing, and a notice says what would do: a price has at most two decimal places, and other numbers are whole. Each change is saved, and can be undone until the page is reloaded or another tab changes the list.
+2. Choose a reader by the slider, the chart or the table. The card gives their early, typical and late dates, and copies a note to send them. The slider's last stop is someone who joins today. A line under the chart says which copy they get. While the chosen reader is out of the queue, the page goes back to the last in line.
 3. Set a target, in days or as a date. Three cards say how many print copies or licenses would meet it, or how short the loans would have to be. Their bars show the wait at a few amounts, and at fewer when the numbers are long, but always for no change and for the amount that's needed. **What if** tries any mix of those on the chart, without changing the list.
 
 ## Open questions
 
-The brief leaves these open, and this is what was decided.
+The brief leaves these open, and this is what was decided. The first three can hurt someone, and are for the owner to settle.
 
+- **An overdue print copy counts as due today,** and its lateness is counted again from there. So it can come back before the early date. With a lateness of 10 days, give or take 4, a copy that was due on March 1 typically comes back on the 11th, but on the 10th the page gives the 16th as early and the 20th as typical. That can only happen where the lateness is more than the "give or take", which it isn't by default. The alternative is to count from the real due date, at least for the early outlook, and never give a day before today. Remove a copy that's lost.
+- **Only Undo brings back a list that was cleared,** and a reload or another tab's change ends that. A reload also loses whatever is typed and not yet entered. The alternative is to save the last list that was cleared, or to ask first.
+- **A saved list that can't be read gives way to the example, with no notice.** The page never writes such a list. At the next change, the text is set aside in the browser's storage as `waitlist.unread`. The alternative is to say so, and offer it as a file.
 - **Early and late are bounds, and not odds.** Typical has every print loan come back with the typical lateness. Early and late move every loan by the "give or take", so over a long queue they spread wider than real returns are likely to.
 - **A turn on the target's own day meets it.** The target is for the chosen reader, on the outlook that the chart shows. Choose the last in line to cover everyone.
 - **Every reader takes either format,** whichever is free first.
-- **An overdue print copy counts as due today.** Remove one that's lost.
 
 ## How it estimates
 
@@ -66,6 +68,7 @@ These are proved for every list, date, outlook and what-if.
 - Adding readers puts them at the back, and shrinking the queue takes them from there. Renaming, removing or moving a reader affects that one alone, and leaves the others in order.
 - Removing a copy, or setting its due date or its loans left, changes no other.
 - None of those edits changes anything else, and a new list keeps the terms, the prices and the target.
+- No new reader or copy gets an id that has been retired, and retiring a list's ids covers them all. That each save retires them is only tested.
 
 ### Where the proofs stop
 
@@ -81,10 +84,13 @@ These are proved for every list, date, outlook and what-if.
 
 ## What's only tested
 
-- **That real returns land between the early and late dates.** A desk is simulated a day at a time, with overdue and shelved copies, and with what-ifs. Random mixes of early and late returns have to land between those dates, and each outlook has to match the desk loan for loan.
+- **That returns within the "give or take" land between the early and late dates.** A desk is simulated a day at a time, with overdue and shelved copies, and with what-ifs. It too counts an overdue copy as due today, so it doesn't test that choice. Random mixes of early and late returns have to land between those dates, and each outlook has to match the desk loan for loan.
 - **All that the page shows:** the dates, prices, chart, bars, table and note. Page tests read those back, and compare them with answers that were worked out by hand. That includes the chart's scale and ticks, and the wording of dates and money.
 - That the page's controls make the right edits, and that the chosen reader stays chosen. Random edits to the queue are compared with a plain list.
-- Saving and reading back, undo, two tabs at once, a change of date overnight, and the fit on a phone.
+- Saving and reading back, a change of date overnight, and the fit on a phone, with names of any length.
+- That no id is given out twice, through random steps in two tabs. And that Undo and Redo never erase another tab's change, even one that this tab hasn't heard of. A browser has no lock on its storage, so of two saves within a few milliseconds, one can still be lost.
+- That only a finished date or count is saved, whatever keys led to it, and that typed names stay in their field until they've joined the queue.
+- That the keyboard can reach all that the chart's tooltips say, and that the chosen bar stays in sight.
 - That the Queue, Copies and Loans tabs, and the controls under them, keep their height and can be scrolled to, with long lists and in windows down to 200 pixels high.
 - That the amounts under a card's bars are at least 6 pixels apart, and the waits above them don't overlap.
 - What each field says of a number that it refuses.
@@ -97,7 +103,7 @@ It's in site/src, with each file's tests and styles beside it. [site/catalogs/en
 |-|-|
 | Rules | `waitlist` is what's entered, `forecast` turns that into days, `schedule` lends the copies, `options` compares the changes, `chart` lays out the drawing, and `ladder` chooses a card's bars. `promises`, `timetable` and `advice` state the rules, and never run. The lemmas are in proofs/ |
 | State | `desk` |
-| Views | `app`, `answer`, `entries` and its three editors, `timeline`, `what_if`, `comparison`, `option_card` and `everyone` |
+| Views | `app`, `answer`, `entries` and its three editors, `date_field`, `timeline`, `what_if`, `comparison`, `option_card` and `everyone` |
 
 It uses Stet's look, icons, tabs, toasts, tooltips, sortable, data_table and undo. It leaves these:
 
