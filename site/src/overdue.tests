@@ -1,0 +1,78 @@
+// What the page says of an overdue print copy. A test's clock starts on March 1, 2027.
+import test_tabs { BrowserTab, css, open_tab, wait }
+
+with test_tabs
+
+fn enter(tab: BrowserTab, field: Str, text: Str) {
+  tab.type(field, text)
+  tab.press("enter")
+}
+
+// Two readers wait for one print copy, which is 10 days late, give or take 4. It goes round in 29,
+// 33 or 37 days. The first reader is chosen.
+fn open_small_list(due: Str) -> BrowserTab {
+  tab = open_tab("/")
+  tab.click("Start a new list")
+  enter(tab, "Readers waiting", "2")
+  tab.click("Loans")
+  enter(tab, "Typical lateness", "10")
+  tab.click("Copies (0)")
+  tab.click("Add a print copy")
+  enter(tab, "Print 1: due back", due)
+  tab.type("Place in line", "0")
+  tab
+}
+
+fn dates(tab: BrowserTab) -> List<Text> { tab.texts(css(".stamp .date")) }
+
+test "before its late day, the dates, table and note count from a copy's real due date" {
+  tab = open_small_list("2027-02-20")
+  expect dates(tab) == ["Mar 1, 2027", "Mar 2, 2027", "Mar 6, 2027"]
+  tab.type("Place in line", "1")
+  expect dates(tab) == ["Mar 30, 2027", "Apr 4, 2027", "Apr 12, 2027"]
+  cells = tab.texts(css(".everyone tbody td"))
+  expect cells[2..5] == ["Mar 1, 2027", "Mar 2, 2027", "Mar 6, 2027"] and cells[7..] == dates(tab)
+  tab.click("Copy a note for this reader")
+  expect tab.copied()
+    == "As of Mar 1, 2027, you're 2nd in line for this book. "
+      + "We expect a copy to be ready around Apr 4, 2027. Depending on when others return it, "
+      + "that could be any time from Mar 30, 2027 to Apr 12, 2027."
+}
+
+test "the chart counts from the real due date, and the cards advise no needless purchase" {
+  tab = open_small_list("2027-02-20")
+  expect tab.is_visible("Print 1: Expected back Mar 2, 2027")
+  tab.type("Place in line", "1")
+  expect tab.texts(css(".story")) == ["Reader 2 has Print 1 from Apr 4, 2027 to May 7, 2027."]
+  enter(tab, "Target in days", "35")
+  expect tab.texts(css(".option .amount")) == ["Not needed", "Not needed", "Not needed"]
+}
+
+test "an overdue copy's dates don't slip as the days pass, until its late day" {
+  tab = open_small_list("2027-02-20")
+  wait(24h)
+  expect dates(tab) == ["Mar 2, 2027", "Mar 2, 2027", "Mar 6, 2027"]
+  wait(72h)
+  expect dates(tab) == ["Mar 5, 2027", "Mar 5, 2027", "Mar 6, 2027"]
+  wait(24h)
+  expect dates(tab) == ["Mar 6, 2027", "Mar 16, 2027", "Mar 20, 2027"]
+}
+
+test "from its late day on, early has a copy back today, and the others count it as due today" {
+  tab = open_small_list("2027-02-16")
+  expect dates(tab) == ["Mar 1, 2027", "Mar 1, 2027", "Mar 2, 2027"]
+  for due in ["2027-02-15", "2026-12-31"] {
+    enter(tab, "Print 1: due back", due)
+    expect dates(tab) == ["Mar 1, 2027", "Mar 11, 2027", "Mar 15, 2027"]
+  }
+}
+
+test "a copy of the example that's two days overdue reaches the first reader sooner" {
+  tab = open_tab("/")
+  tab.click("Copies (4)")
+  enter(tab, "Print 1: due back", "2027-02-27")
+  expect tab.texts(css(".stamp .wait")) == ["in 82 days", "in 98 days", "in 114 days"]
+  expect tab.texts(css(".option .amount"))[..2] == ["4 more copies", "3 more licenses"]
+  tab.type("Place in line", "0")
+  expect dates(tab) == ["Mar 1, 2027", "Mar 2, 2027", "Mar 6, 2027"]
+}
