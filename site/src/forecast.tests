@@ -26,7 +26,7 @@ test "the loan that's out now doesn't count against the loans that are left" {
   expect waits([license(5, 0)], :typical).is_empty()
 }
 
-test "an overdue copy counts as due today" {
+test "a print copy that's long overdue counts as due today, and an overdue license is back" {
   expect waits([print_copy(-40)], :early) == [0, 22, 44]
   expect waits([print_copy(-40)], :typical) == [3, 29, 55]
   expect waits([license(-40, 9)], :late) == [0, 21, 42]
@@ -70,8 +70,9 @@ data Library {
 data DeskCopy { is_print: Bool, back_on: Int, loans_left: Int }
 
 // This walks through the calendar a day at a time, as a circulation desk would, and shares no code
-// with the forecast. Each loan comes back as many days late as `days_late` says. It serves the
-// queue, and then one reader who joins today.
+// with the forecast. Each loan comes back as many days after its real due date as `days_late` says,
+// and a copy that's back by now is lent today. It serves the queue, and then one reader who joins
+// today.
 fn loans_at_the_desk(library: Library, days_late: fn() -> Int) -> List<Loan> {
   (terms, readers) = (library.terms, library.readers + 1)
   var copies = List<DeskCopy>()
@@ -79,7 +80,7 @@ fn loans_at_the_desk(library: Library, days_late: fn() -> Int) -> List<Loan> {
     (is_print, late) = (sketch.loans_left is none, days_late())
     back_on = match sketch.due_in {
       none => 0
-      some(days) => (if days < 0 { 0 } else { days }) + if is_print or late < 0 { late } else { 0 }
+      some(days) => days + if is_print or late < 0 { late } else { 0 }
     }
 
     copies.push(DeskCopy { is_print, back_on, loans_left: sketch.loans_left else readers })
@@ -141,15 +142,47 @@ fn Library.trying(self, has_plan: Bool) -> Library {
   }
 }
 
+// A desk can't tell when a print copy will be back once its late day has come. This gives each such
+// copy the due date that an outlook assumes for it, and leaves the others alone.
+fn Library.assuming(self, due_in: Offset?) -> Library {
+  most_days_late = @terms.lateness + @terms.spread
+  copies = @copies.map(sketch => {
+    is_unknowable =
+      sketch.loans_left is none and sketch.due_in is some(days) and -days >= most_days_late
+    if is_unknowable { Sketch { ..sketch, due_in } } else { sketch }
+  })
+
+  Library { ..self, copies }
+}
+
+fn expect_what_the_desk_sees(library: Library) {
+  (lateness, spread) = (library.terms.lateness, library.terms.spread)
+  (back_today, due_today) = (library.assuming(none), library.assuming(0))
+  expect forecast_loans(library, :early) == loans_at_the_desk(back_today, () => lateness - spread)
+  expect forecast_loans(library, :typical) == loans_at_the_desk(due_today, () => lateness)
+  expect forecast_loans(library, :late) == loans_at_the_desk(due_today, () => lateness + spread)
+}
+
 test "each estimate is what a desk sees if every loan comes back as that outlook says" (
   drawn: Library,
   has_plan: Bool,
 ) {
-  library = drawn.trying(has_plan)
-  (lateness, spread) = (library.terms.lateness, library.terms.spread)
-  expect forecast_loans(library, :early) == loans_at_the_desk(library, () => lateness - spread)
-  expect forecast_loans(library, :typical) == loans_at_the_desk(library, () => lateness)
-  expect forecast_loans(library, :late) == loans_at_the_desk(library, () => lateness + spread)
+  expect_what_the_desk_sees(drawn.trying(has_plan))
+}
+
+// Drawn terms are seldom small enough to put a late day near today, so this tries all that are.
+test "the desk agrees on each day from before a copy is due until after its late day" {
+  (due_in, lateness, spread) = (each(-12..=2), each(0..=6), each(0..=5))
+  expect_what_the_desk_sees(Library {
+    copies: [Sketch { due_in, loans_left: none }, Sketch { due_in, loans_left: 1 }],
+    terms: Terms { lateness, spread },
+    readers: 2,
+    new_print_copies: 0,
+    delivery_days: 0,
+    new_licenses: 0,
+    license_loans: 1,
+    days_cut: 0,
+  })
 }
 
 test "any mix of early and late returns lands between the early and the late estimates" (

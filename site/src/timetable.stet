@@ -32,11 +32,16 @@ pub spec fn first_free_day(now: Situation, plan: Plan, lane: Size) -> Int {
     return if format_in(now, plan, lane) is :print { now.list.offers.delivery_days } else { 0 }
   }
 
-  // A copy on the shelf is free today, and one that's overdue counts as due today.
-  holding = now.list.holdings[lane]
+  // A copy on the shelf is free today.
+  (holding, terms, today) = (now.list.holdings[lane], now.list.terms, now.today.day_number())
   due = holding.due else return 0
-  due_in = max(due.day_number(), now.today.day_number()) - now.today.day_number()
-  max(due_in + days_late(now.list.terms, now.outlook, holding.format), 0)
+
+  // From a print copy's late day on, early has it back today, and the others count it as due today.
+  if holding.format is :print and today >= due.day_number() + terms.lateness + terms.spread {
+    return if now.outlook is :early { 0 } else { days_late(terms, now.outlook, :print) }
+  }
+
+  max(due.day_number() + days_late(terms, now.outlook, holding.format), today) - today
 }
 
 // A print copy waits to be picked up. However short or early a loan is, it lasts for a day.
