@@ -19,9 +19,8 @@ The page opens on an example. Change that, or press **Start a new list**.
 
 ## Open questions
 
-The brief leaves these open, and this is what was decided. The first three can hurt someone, and are for the owner to settle.
+The brief leaves these open, and this is what was decided. The first two can hurt someone, and are for the owner to settle.
 
-- **An overdue print copy counts as due today,** and its lateness is counted again from there. So it can come back before the early date. With a lateness of 10 days, give or take 4, a copy that was due on March 1 typically comes back on the 11th, but on the 10th the page gives the 16th as early and the 20th as typical. That can only happen where the lateness is more than the "give or take", which it isn't by default. The alternative is to count from the real due date, at least for the early outlook, and never give a day before today. Remove a copy that's lost.
 - **Only Undo brings back a list that was cleared,** and a reload or another tab's change ends that. A reload also loses whatever is typed and not yet entered. The alternative is to save the last list that was cleared, or to ask first.
 - **A saved list that can't be read gives way to the example, with no notice.** The page never writes such a list. At the next change, the text is set aside in the browser's storage as `waitlist.unread`. The alternative is to say so, and offer it as a file.
 - **Early and late are bounds, and not odds.** Typical has every print loan come back with the typical lateness. Early and late move every loan by the "give or take", so over a long queue they spread wider than real returns are likely to.
@@ -31,6 +30,8 @@ The brief leaves these open, and this is what was decided. The first three can h
 ## How it estimates
 
 - A turn is the day that a copy is ready for the reader. A print copy then waits to be picked up, is lent, and comes back, which is never sooner than the next day.
+- A print copy's *late day* is its due date, plus the lateness, plus the give or take. Before that day, every outlook counts from the real due date, even if the copy is overdue, and never gives a day before today.
+- **A limit:** from its late day on, nobody can know when a copy will be back. Early has it back today, and typical and late count it as due today, so its dates move on each day. Remove a copy that's lost.
 - A license is an electronic copy. It needs no picking up, and can come back early but never late. Its "loans left" don't include the one that it's on now.
 - A new print copy has to be delivered, and a new license works at once. Shorter loans only apply to those that haven't begun.
 - Renewals, closed days, suspended holds and licenses that expire by date aren't counted.
@@ -48,7 +49,9 @@ These are proved for every list, date, outlook and what-if.
 - **Adding a copy never makes anyone's turn later.** Nor does buying more of either kind, or cutting loans further. That's because a loan's length depends on the copy and never on the reader, so a new copy can't disturb the others.
 - Each copy is first free, and each loan lasts, just as "How it estimates" says. A loan begins on the day that its copy is first free, or that an earlier reader brings it back.
 - Each turn comes on the first day by which the copies can have served that many readers. Everyone gets one if the library owns a print copy.
-- The early date is never after the typical one, nor that after the late one.
+- The early date is never after the typical one, nor that after the late one, however overdue a copy is.
+- If a print copy that's out now comes back within the give or take of the typical lateness, measured from its real due date, it's back between its early and late days. That the same goes for every later turn is only tested.
+- Until a copy's late day, the date that it's expected back on doesn't slip as that date draws near.
 
 **The chart,** in [chart.stet](site/src/chart.stet):
 
@@ -84,7 +87,7 @@ These are proved for every list, date, outlook and what-if.
 
 ## What's only tested
 
-- **That returns within the "give or take" land between the early and late dates.** A desk is simulated a day at a time, with overdue and shelved copies, and with what-ifs. It too counts an overdue copy as due today, so it doesn't test that choice. Random mixes of early and late returns have to land between those dates, and each outlook has to match the desk loan for loan.
+- **That returns within the "give or take" put every turn between its early and late dates.** A desk is simulated a day at a time, with overdue and shelved copies, and with what-ifs. It counts each return from its real due date, and a license's too is no earlier than the early outlook has it. Random mixes of early and late returns have to land between those dates, and each outlook has to match the desk loan for loan. For that match alone, a copy whose late day has come is given the due date that the outlook assumes.
 - **All that the page shows:** the dates, prices, chart, bars, table and note. Page tests read those back, and compare them with answers that were worked out by hand. That includes the chart's scale and ticks, and the wording of dates and money.
 - That the page's controls make the right edits, and that the chosen reader stays chosen. Random edits to the queue are compared with a plain list.
 - Saving and reading back, a change of date overnight, and the fit on a phone, with names of any length.

@@ -41,11 +41,14 @@ pub fn loan_days(terms: Terms, plan: Plan) -> LoanDays { max(terms.loan_days - p
 
 pub fn days_until(today: Date, date: Date) -> Int { date.day_number() - today.day_number() }
 
-// The day on which a copy comes back from the loan that it's on now. One that's overdue counts as
-// due today, since the days that it has been late already don't bring it back any sooner.
+// The day on which a copy comes back from the loan that it's on now. From its late day on, nobody
+// can know that, so early has it back today, and the other outlooks count it as due today.
 pub fn Situation.return_day(self, holding: Holding) -> Int {
   due = holding.due else return 0
-  max(max(days_until(@today, due), 0) + slip(@list.terms, @outlook, holding.format), 0)
+  (due_in, days_late) = (days_until(@today, due), slip(@list.terms, @outlook, holding.format))
+  late_day = due_in + slip(@list.terms, :late, holding.format)
+  if late_day > 0 { return max(due_in + days_late, 0) }
+  if @outlook is :early { 0 } else { days_late }
 }
 
 fn Situation.supply(self, plan: Plan, format: Format, free_on: Int) -> Supply {

@@ -67,6 +67,13 @@ test "from its late day on, early has a copy back today, and the others count it
   }
 }
 
+test "the Loans tab gives both rules for an overdue copy" {
+  tab = open_tab("/")
+  tab.click("Loans")
+  expect tab.has_text(css(".assumptions"), "An overdue print copy counts from its real due date")
+  expect tab.has_text(css(".assumptions"), "back today, and typical and late count it as due today")
+}
+
 test "a copy of the example that's two days overdue reaches the first reader sooner" {
   tab = open_tab("/")
   tab.click("Copies (4)")

@@ -56,8 +56,11 @@ view Assumptions() {
         <li><b>"{outlook.label}: "</b>{timeliness(slip(desk.list.terms, outlook, :print))}</li>
       }
     </ul>
+    <p>"An electronic loan can end early too, but never late."</p>
     <p>
-      "An electronic loan can end early too, but never late. A copy that's overdue counts as due today."
+      "An overdue print copy counts from its real due date, and no estimate is before today. "
+      "There's one limit: from the day that the late estimate expects it, nobody can know when "
+      "it'll be back. Early then has it back today, and typical and late count it as due today."
     </p>
   </div>
 }
