@@ -1,5 +1,7 @@
 // A list is only cleared once the person has agreed to a question that describes it.
-import test_tabs { BrowserTab, css, open_tab }
+import json
+import test_tabs { BrowserTab, css, open_blank_tab, open_tab }
+import ./waitlist { Waitlist }
 
 with test_tabs
 
@@ -66,4 +68,85 @@ test "a list that another tab changes meanwhile isn't cleared until it has been 
   expect not is_stored(tab, "Pia")
   tab.click("Undo")
   expect other.is_visible("Queue (15)")
+}
+
+// A saved list, and what a question has to say of it.
+table Book   | saved: Str                                 | title: Str  | size: Str {
+  blank      | `{}`                                       | "this list" | "0 readers and 0 copies"
+  title_only | `{"title":"Emma"}`                         | "“Emma”"    | "0 readers and 0 copies"
+  one_reader | `{"readers":[{"id":1,"name":"Pia"}]}`      | "this list" | "1 reader and 0 copies"
+  renamed    | `{"readers":[{"id":1,"name":"Quinn"}]}`    | "this list" | "1 reader and 0 copies"
+  one_copy   | `{"holdings":[{"id":1,"format":"print"}]}` | "this list" | "0 readers and 1 copy"
+}
+
+fn Book.needs_a_question(self) -> Bool { self is not :blank and self is not :title_only }
+
+// With no book, the page opens on the example.
+fn open_book(book: Book?) -> BrowserTab {
+  tab = open_blank_tab()
+  tab.store(:local, "waitlist", book.map(one => Text(one.saved)))
+  tab.visit("/")
+  tab
+}
+
+// The book has to be in the question, and still saved, and is replaced only on a yes.
+fn answer_for(tab: BrowserTab, book: Book, answer: Str) {
+  expect tab.stored(:local, "waitlist") == book.saved
+  expect tab.has_text(css("dialog"), "Clear {book.title}?")
+  expect tab.has_text(css("dialog"), "It has {book.size}.")
+  tab.click(answer)
+}
+
+fn expect_outcome(tab: BrowserTab, book: Book, is_replaced: Bool, by_example: Bool = false) {
+  expect not is_asking(tab)
+  text = tab.stored(:local, "waitlist") else panic("the test saves a list first")
+  if not is_replaced {
+    expect text == book.saved and tab.is_disabled("Undo")
+    return
+  }
+
+  list = json.decode_saved<Waitlist>(text)
+  expect (list.readers.size, list.holdings.size) == if by_example { (14, 4) } else { (0, 0) }
+  expect not is_stored(tab, "Emma")
+}
+
+test "no button replaces saved readers or copies unasked, even if this tab hasn't heard of them" {
+  set_time_limit(120s)
+  shown: Book? = each(none, some(Book.blank), some(Book.title_only))
+  (book, answer) = (Book.all[each(1..Book.all.size)], each("Cancel", "Clear the list"))
+  tab = open_book(shown)
+  tab.store(:local, "waitlist", book.saved, is_heard: each(true, false))
+  by_example = tab.is_visible("Show an example")
+  tab.click(if by_example { "Show an example" } else { "Start a new list" })
+  if book.needs_a_question() { answer_for(tab, book, answer) }
+  expect_outcome(
+    tab,
+    book,
+    answer != "Cancel" or not book.needs_a_question(),
+    by_example: by_example,
+  )
+}
+
+test "a yes counts only for the list in the question, whatever is saved in its place" {
+  set_time_limit(120s)
+  (book, answer) = (Book.all[each(0..Book.all.size)], each("Cancel", "Clear the list"))
+  tab = open_book(:one_reader)
+  tab.click("Start a new list")
+  if book != :one_reader {
+    tab.store(:local, "waitlist", book.saved, is_heard: each(true, false))
+    tab.click("Clear the list")
+  }
+
+  answer_for(tab, book, answer)
+  expect_outcome(tab, book, answer != "Cancel")
+}
+
+// Stet sets aside the text of a list if a save drops one of its fields.
+test "a cleared list's names are gone even if it had a field that this version doesn't know" {
+  tab = open_blank_tab()
+  tab.store(:local, "waitlist", `{"shelf":"B2","readers":[{"id":1,"name":"Pia"}]}`)
+  tab.visit("/")
+  if each(false, true) { tab.type("Book", "Emma") }
+  for button in ["Start a new list", "Clear the list"] { tab.click(button) }
+  expect not is_stored(tab, "Pia")
 }
