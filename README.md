@@ -13,16 +13,18 @@ It's written in Stet, whose pages are experimental. It has only been tried in Ch
 
 The page opens on an example. Change that, or press **Start a new list**.
 
-1. Enter the **queue** as a count or as names, the **copies** with their due dates, and the terms of the **loans**. What you type takes effect when you press Enter or leave the field. A day from the calendar counts at once, and so does a number's arrow, unless it would drop a named reader. A number or a date that's refused changes nothing, and a notice says what would do: a price has at most two decimal places, and other numbers are whole. Each change is saved, and can be undone until the page is reloaded or another tab changes the list.
+1. Enter the **queue** as a count or as names, the **copies** with their due dates, and the terms of the **loans**. What you type takes effect when you press Enter or leave the field. A day from the calendar counts at once, and so does a number's arrow, unless it would drop a named reader. A number or a date that's refused changes nothing, and a notice says what would do: a price has at most two decimal places, and other numbers are whole. Each change is saved, and can be undone until the page is reloaded or another tab changes the list. A reload loses whatever is typed and not yet entered.
 2. Choose a reader by the slider, the chart or the table. The card gives their early, typical and late dates, and copies a note to send them. The slider's last stop is someone who joins today. A line under the chart says which copy they get. While the chosen reader is out of the queue, the page goes back to the last in line.
 3. Set a target, in days or as a date. Three cards say how many print copies or licenses would meet it, or how short the loans would have to be. Their bars show the wait at a few amounts, and at fewer when the numbers are long, but always for no change and for the amount that's needed. **What if** tries any mix of those on the chart, without changing the list.
 
+**Start a new list** asks first, giving the title and the numbers of readers and copies, unless it's the untouched example or has no readers and no copies. If another tab has changed the list by the time you confirm, it asks again, about that list. A cleared list isn't kept on the device, so only Undo can bring it back.
+
 ## Open questions
 
-The brief leaves these open, and this is what was decided. The first two can hurt someone, and are for the owner to settle.
+The brief leaves these open, and this is what was decided. The first can hurt someone, and is for the owner to settle.
 
-- **Only Undo brings back a list that was cleared,** and a reload or another tab's change ends that. A reload also loses whatever is typed and not yet entered. The alternative is to save the last list that was cleared, or to ask first.
 - **A saved list that can't be read gives way to the example, with no notice.** The page never writes such a list. At the next change, the text is set aside in the browser's storage as `waitlist.unread`. The alternative is to say so, and offer it as a file.
+- **The example is untouched only while it's just as this tab showed it.** So the page asks before clearing one whose terms have changed, or one that **Show an example** saved before a reload.
 - **Early and late are bounds, and not odds.** Typical has every print loan come back with the typical lateness. Early and late move every loan by the "give or take", so over a long queue they spread wider than real returns are likely to.
 - **A turn on the target's own day meets it.** The target is for the chosen reader, on the outlook that the chart shows. Choose the last in line to cover everyone.
 - **Every reader takes either format,** whichever is free first.
@@ -92,6 +94,7 @@ These are proved for every list, date, outlook and what-if.
 - That the page's controls make the right edits, and that the chosen reader stays chosen. Random edits to the queue are compared with a plain list.
 - Saving and reading back, a change of date overnight, and the fit on a phone, with names of any length.
 - That no id is given out twice, through random steps in two tabs. And that Undo and Redo never erase another tab's change, even one that this tab hasn't heard of. A browser has no lock on its storage, so of two saves within a few milliseconds, one can still be lost.
+- That neither **Start a new list** nor **Show an example** replaces saved readers or copies without a yes to a question about that very list, and that a cleared list's names leave the browser's storage.
 - That only a finished date or count is saved, whatever keys led to it, and that typed names stay in their field until they've joined the queue.
 - That the keyboard can reach all that the chart's tooltips say, and that the chosen bar stays in sight.
 - That the Queue, Copies and Loans tabs, and the controls under them, keep their height and can be scrolled to, with long lists and in windows down to 200 pixels high.
@@ -108,8 +111,7 @@ It's in site/src, with each file's tests and styles beside it. [site/catalogs/en
 | State | `desk` |
 | Views | `app`, `answer`, `entries` and its three editors, `date_field`, `timeline`, `what_if`, `comparison`, `option_card` and `everyone` |
 
-It uses Stet's look, icons, tabs, toasts, tooltips, sortable, data_table and undo. It leaves these:
+It uses Stet's look, icons, dialog, tabs, toasts, tooltips, sortable, data_table and undo. It leaves these:
 
 - **zoomable** scales a whole picture. The chart scrolls instead, so that its dates and the copies' names stay in sight.
 - **data_table's grid** edits cells as a spreadsheet does. A copy has only a date and a count, which suit plain fields and the browser's date picker.
-- **dialog** would ask before a list is cleared, but Undo covers that.

@@ -1,4 +1,5 @@
 import icons { Icon }
+import widgets/dialog
 import widgets/toasts
 import widgets/tooltips
 import ./answer { Answer }
@@ -6,9 +7,7 @@ import ./comparison { Comparison }
 import ./desk
 import ./entries { Entries }
 import ./everyone { Everyone }
-import ./example { example }
 import ./timeline { Timeline }
-import ./waitlist { Waitlist }
 
 view Page() {
   <header class="masthead">
@@ -21,6 +20,7 @@ view Page() {
     <Entries/>
     <div class="details"><Timeline/><Comparison/><Everyone/></div>
   </main>
+  <dialog.ConfirmDialog/>
   <toasts.ToastList/>
   <tooltips.Tooltips/>
 }
@@ -29,8 +29,10 @@ view Toolbar() {
   live is_blank =
     desk.list.title.is_empty() and desk.list.readers.is_empty() and desk.list.holdings.is_empty()
 
-  fn start_afresh() {
-    desk.switch_to(Waitlist())
+  action start_afresh() {
+    skip if running
+
+    if not await desk.start_afresh() { return }
     toasts.show("The list is cleared. Undo brings it back.")
     Window.focus("title")
   }
@@ -56,9 +58,7 @@ view Toolbar() {
       <Icon name={icons.redo_2}/>
     </button>
     if @is_blank {
-      <button class="ghost" on.click={desk.switch_to(example(desk.today))}>
-        "Show an example"
-      </button>
+      <button class="ghost" on.click={desk.show_example()}>"Show an example"</button>
     }
     <button disabled={@is_blank} on.click={start_afresh()}>"Start a new list"</button>
   </div>

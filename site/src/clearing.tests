@@ -70,6 +70,37 @@ test "a list that another tab changes meanwhile isn't cleared until it has been 
   expect other.is_visible("Queue (15)")
 }
 
+test "the second half of a double click doesn't answer a question that the first half opened" {
+  tab = open_tab("/")
+  tab.click("Remove Ben")
+  tab.double_click("Start a new list")
+  open_tab("/").click("Remove Dev")
+  tab.double_click("Clear the list")
+  expect is_stored(tab, "Nadia") and tab.has_text(css("dialog"), "It has 12 readers")
+}
+
+test "a list that couldn't be saved is asked about too" {
+  tab = open_tab("/")
+  tab.set_storage_full(true)
+  for button in ["Remove Ben", "Start a new list"] { tab.click(button) }
+  expect tab.has_text(css("dialog"), "It has 13 readers")
+  tab.click("Clear the list")
+  expect not is_asking(tab) and tab.is_visible("Queue (0)")
+}
+
+test "the question fits a phone, with a title of any length" {
+  tab = open_tab("/")
+  tab.resize(320, 600)
+  tab.type("Book", "W".repeat(200))
+  tab.click("Start a new list")
+  box = tab.bounding_box(css("dialog"))
+  expect box.x >= 0.0
+    and box.x + box.width <= 320.0
+    and not tab.overflows_horizontally(css("dialog"))
+  tab.click("Clear the list")
+  expect tab.is_visible("Queue (0)")
+}
+
 // A saved list, and what a question has to say of it.
 table Book   | saved: Str                                 | title: Str  | size: Str {
   blank      | `{}`                                       | "this list" | "0 readers and 0 copies"

@@ -3,6 +3,7 @@ import locale
 import storage
 import time { Date }
 import extra/undo { History }
+import widgets/dialog
 import widgets/toasts
 import ./example { example }
 import ./forecast { Outlook, Plan, Situation }
@@ -18,6 +19,9 @@ pub var today = read_date()
 pub var outlook = Outlook.typical
 var tried = Plan {}
 var choice = Choice.last_in_line
+
+// The example as this tab last showed it. Nothing in that was entered by anyone.
+var untouched_example = example(@opened_on)
 var history = History<Waitlist>.new(max_steps: 200)
 
 // Undo would erase what another tab has done, so a change from there ends the history.
@@ -49,7 +53,7 @@ pub live name = words.name_at(@list.readers, @place)
 // The chosen reader's wait as things stand, with no plan.
 pub live wait = @now.wait(Plan {}, @place)
 
-// Every edit comes through here, so that it's saved and can be undone. This returns false if the
+// An edit comes through here, so that it's saved and can be undone. This returns false if the
 // edit changed nothing.
 pub fn change(make_change: pure fn(edit Waitlist)) -> ignorable Bool {
   before = save(make_change)
@@ -68,13 +72,15 @@ pub fn redo() {
   if @history.redo(edit version) { restore(version) }
 }
 
-// Another tab may have saved a list that this one hasn't heard of yet, and that one has to stay.
 fn restore(version: Waitlist) {
-  seen = copy @list
-  before = save(list => if list == seen { list = copy version })
-  if before != seen {
+  if not save_if_still(copy @list, list => list = copy version) {
     toasts.show("Another tab has changed the list, so that step is gone.")
   }
+}
+
+// Another tab may have saved a list that this one hasn't heard of yet, and that one has to stay.
+fn save_if_still(seen: Waitlist, make_change: pure fn(edit Waitlist)) -> Bool {
+  save(list => if list == seen { make_change(edit list) }) == seen
 }
 
 // Nothing else writes the list. This returns it as it was before the change.
@@ -87,10 +93,56 @@ fn save(make_change: pure fn(edit Waitlist)) -> Waitlist {
   })
 }
 
-pub fn switch_to(book: Waitlist) {
-  change(list => list.switch_to(book))
+// This returns false if the person keeps the list that they have.
+pub fn start_afresh() -> Bool {
+  if not await switch_to(Waitlist()) { return false }
+
+  // The slot sets a list's text aside here if a save drops one of its fields, names and all.
+  _ = Storage.set(:local, "waitlist.replaced", none)
+  true
+}
+
+pub action show_example() {
+  skip if running
+
+  if await switch_to(example(@today)) { @untouched_example = @list }
+}
+
+// Nothing else puts another book in the list's place. A yes counts only for the list that was in
+// the question, so if another tab has saved a different one, the person is asked about that.
+fn switch_to(book: Waitlist) -> Bool {
+  var has_asked = false
+  loop {
+    seen = copy @list
+    is_empty = seen.readers.is_empty() and seen.holdings.is_empty()
+    if has_asked or not (is_empty or seen == @untouched_example) {
+      if not await ask_to_clear(seen, is_again: has_asked) { return false }
+      has_asked = true
+    }
+
+    if save_if_still(seen, list => list.switch_to(book)) {
+      if @list != seen { @history.record(seen) }
+      break
+    }
+  }
+
   @choice = :last_in_line
   @tried = Plan {}
+  true
+}
+
+fn ask_to_clear(list: Waitlist, is_again: Bool) -> Bool {
+  book = if list.title.is_blank() { "this list" } else { "“{list.title}”" }
+  news = if is_again { "Another tab has changed the list. " } else { "" }
+  readers = list.readers.size.with_noun("reader", "readers")
+  copies = list.holdings.size.with_noun("copy", "copies")
+  await dialog.confirm(
+    "Clear {book}?",
+    detail: "{news}It has {readers} and {copies}. "
+      + "Undo can bring it back, until the page is reloaded or another tab changes the list.",
+    accept: "Clear the list",
+    is_destructive: true,
+  )
 }
 
 pub fn choose(place: Size) {

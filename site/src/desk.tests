@@ -30,7 +30,7 @@ test "a new list keeps the library's terms, and can be undone" {
   tab = open_tab("/")
   tab.click("Loans")
   tab.type("Loan length", "28")
-  tab.click("Start a new list")
+  for button in ["Start a new list", "Clear the list"] { tab.click(button) }
   expect tab.value("Book") == "" and tab.value("Loan length") == "28"
   expect tab.is_visible("Add a copy to see who has it when.")
   tab.click("Undo")
@@ -67,11 +67,11 @@ test "Undo and Redo don't erase a list that this tab hadn't heard of" {
   expect tab.value("Book") == "Emma"
 }
 
-test "Undo brings back a list that this tab cleared before hearing of it" {
+test "Undo brings back a list that this tab only heard of as it was clearing its own" {
   tab = open_tab("/")
   tab.click("Remove Ben")
   tab.store(:local, "waitlist", emma, is_heard: false)
-  tab.click("Start a new list")
+  for button in ["Start a new list", "Clear the list", "Clear the list"] { tab.click(button) }
   expect tab.is_enabled("Undo")
   tab.click("Undo")
   expect tab.value("Book") == "Emma" and tab.is_disabled("Undo")

@@ -52,9 +52,12 @@ fn take_step(tab: BrowserTab, step: Step) {
     :remove_last_reader => if readers > 0 { tab.click(css(".queue li:last-child .reader button")) }
     :add_copy => tab.click("Add a license")
     :remove_last_copy => if copies > 0 { tab.click(css(".copies li:last-child button")) }
-    :start_afresh => tab.click(
-      if tab.is_enabled("Start a new list") { "Start a new list" } else { "Show an example" }
-    )
+    :start_afresh => {
+      tab.click(
+        if tab.is_enabled("Start a new list") { "Start a new list" } else { "Show an example" }
+      )
+      if tab.is_visible("Clear the list") { tab.click("Clear the list") }
+    }
     :undo => if tab.is_enabled("Undo") { tab.click("Undo") }
     :redo => if tab.is_enabled("Redo") { tab.click("Redo") }
     :reload => tab.reload()

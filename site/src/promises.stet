@@ -51,22 +51,27 @@ pub proof fn no_loan_is_cut_short(now: Situation, plan: Plan) {
 // back between its early and late days, however overdue it is. `back_on` is counted from today.
 pub proof fn a_likely_return_is_foreseen(now: Situation, holding: Holding, back_on: Size) {
   spec terms = now.list.terms
+
   require holding.format is :print
   require holding.due is some(due)
     and -terms.spread
       <= now.today.day_number() + back_on - due.day_number() - terms.lateness
       <= terms.spread
+
   claim now.seen_as(:early).return_day(holding) <= back_on <= now.seen_as(:late).return_day(holding)
 }
 
-// Until a copy's late day, the date that it's expected back on doesn't slip as that date draws near.
+// Until a copy's late day, the date that it's expected back on doesn't slip as that date draws
+// near.
 pub proof fn an_expected_return_stays_put(now: Situation, later: Situation, holding: Holding) {
   spec (today, terms) = (now.today.day_number(), now.list.terms)
   spec expected = today + now.return_day(holding)
+
   require later.list == now.list and later.outlook == now.outlook
   require today <= later.today.day_number() <= expected
   require holding.due is some(due)
     and later.today.day_number() < due.day_number() + terms.lateness + terms.spread
+
   claim later.today.day_number() + later.return_day(holding) == expected
 }
 

@@ -95,7 +95,7 @@ test "a typed name is in the queue or still in its field, whatever comes before 
     :copies => tab.click("Copies (4)")
     :loans => tab.click("Loans")
     :undo => tab.click("Undo")
-    :new_list => tab.click("Start a new list")
+    :new_list => for button in ["Start a new list", "Clear the list"] { tab.click(button) }
     :other_tab => open_tab("/").click("Remove Dev")
     :queue_filled_elsewhere => {
       full = json.encode(Waitlist(readers: queue_of(max_readers)))
