@@ -1,4 +1,5 @@
 // Saved text that can't be read is announced, and stays on the device until it's discarded.
+import random
 import test_tabs { BrowserTab, css, open_blank_tab, open_tab }
 
 with test_tabs
@@ -39,4 +40,91 @@ test "a first visit has no notice, and nor has a list that was saved" {
   tab.click("Remove Ben")
   tab.reload()
   expect notices(tab) == 0
+}
+
+test "any text that can't be read is offered exactly as it was, and discarding it leaves no trace" {
+  set_time_limit(120s)
+  text = each(
+    "",
+    "null",
+    "\u{feff} Zoë\r\n\t李 📚\0\n",
+    `{"terms":{"loan_days":0}}`,
+    `{"readers":[{"id":1},{"id":1}]}`,
+  )
+  tab = open_with(text)
+  step = each("Loans", "Remove Ben", "Start a new list")
+  tab.click(step)
+  tab.click("Download the text")
+  expect tab.downloads().map(file => file.body) == [text.bytes.list()]
+  tab.click("Discard the text")
+  expect notices(tab) == 0 and not stored_texts(tab).has(text)
+  expect tab.is_enabled("Undo") == (step != "Loans")
+}
+
+type Step = spoil | spoil_unheard | retitle | reload | discard_first | discard_in_another_tab
+
+// A text that this tab hasn't heard of may go unannounced, but only until it next saves or loads.
+test "each unread text is kept and announced until it's discarded, whatever comes between" {
+  set_time_limit(120s)
+  tab = open_with(`{"title":"Emma"}`)
+  var rng = random.new(each(0..12)), kept = List<Text>(), is_up_to_date = true
+  for at in 10..35 {
+    step = Step.all[rng.below(Step.all.size)]
+    match step {
+      :spoil | :spoil_unheard => {
+        // Whatever was in the list's place is written over, by something other than this page.
+        written_over = tab.stored(:local, "waitlist")
+        kept.retain(text => text != written_over)
+        kept.push("Spoiled {at}")
+        is_up_to_date = step is :spoil
+        tab.store(:local, "waitlist", "Spoiled {at}", is_heard: is_up_to_date)
+      }
+      :retitle => {
+        tab.type("Book", "Title {at}")
+        tab.press("enter")
+        is_up_to_date = true
+      }
+      :reload => {
+        tab.reload()
+        is_up_to_date = true
+      }
+      :discard_first | :discard_in_another_tab => {
+        discarder = if step is :discard_first { tab } else { open_tab("/") }
+        if notices(discarder) > 0 {
+          for button in [1, 2] {
+            discarder.click(css(".unread .alert:first-child button:nth-of-type({button})"))
+          }
+
+          downloaded = discarder.downloads().last()?.text()
+          kept.retain(text => text != downloaded)
+        }
+
+        if step is :discard_in_another_tab { discarder.close() }
+      }
+    }
+
+    expect stored_texts(tab).filter(text => text.starts_with("Spoiled")).sorted() == kept
+    if is_up_to_date { expect notices(tab) == kept.size }
+  }
+}
+
+test "discarding a text doesn't take a list that another tab has saved in its place" {
+  tab = open_with(cut_short)
+  emma = `{"title":"Emma"}`
+  tab.store(:local, "waitlist.unread", cut_short, is_heard: false)
+  tab.store(:local, "waitlist", emma, is_heard: false)
+  tab.click("Discard the text")
+  expect stored_texts(tab) == [emma]
+}
+
+test "discarding a text keeps the list on the page, even if that couldn't be saved beside it" {
+  is_full = each(true, false)
+  tab = if is_full { open_with(cut_short) } else { open_tab("/") }
+  tab.set_storage_full(is_full)
+  tab.click("Remove Ben")
+  tab.set_storage_full(false)
+  if not is_full { tab.store(:local, "waitlist", cut_short) }
+  tab.click("Discard the text")
+  tab.reload()
+  expect notices(tab) == 0 and tab.is_visible("Queue (13)")
 }
