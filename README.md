@@ -19,11 +19,12 @@ The page opens on an example. Change that, or press **Start a new list**.
 
 **Start a new list** asks first, giving the title and the numbers of readers and copies, unless it's the untouched example or has no readers and no copies. If another tab has changed the list by the time you confirm, it asks again, about that list. A cleared list isn't kept on the device, so only Undo can bring it back.
 
+If a saved list can't be read, the page opens on the example, with a notice that offers to download the text exactly as it was, or to discard it. The notice and the text stay until then, through edits, reloads and new lists. If it happens again meanwhile, each text has its own notice.
+
 ## Open questions
 
-The brief leaves these open, and this is what was decided. The first can hurt someone, and is for the owner to settle.
+The brief leaves these open, and this is what was decided.
 
-- **A saved list that can't be read gives way to the example, with no notice.** The page never writes such a list. At the next change, the text is set aside in the browser's storage as `waitlist.unread`. The alternative is to say so, and offer it as a file.
 - **The example is untouched only while it's just as this tab showed it.** So the page asks before clearing one whose terms have changed, or one that **Show an example** saved before a reload.
 - **Early and late are bounds, and not odds.** Typical has every print loan come back with the typical lateness. Early and late move every loan by the "give or take", so over a long queue they spread wider than real returns are likely to.
 - **A turn on the target's own day meets it.** The target is for the chosen reader, on the outlook that the chart shows. Choose the last in line to cover everyone.
@@ -83,7 +84,7 @@ These are proved for every list, date, outlook and what-if.
 
 ## What's checked, and not proved
 
-- A saved list is checked each time that it's read. One with a number out of range, over 500 readers or a repeated id gives way to the example.
+- A saved list is checked each time that it's read. One with a number out of range, over 500 readers or a repeated id counts as one that can't be read.
 - A comparison checks that its reader is in the queue, or joining it.
 - The compiler refuses code that makes a request, loads an address or links to one ([package.stet](package.stet)), which keeps the list on the device.
 
@@ -95,6 +96,7 @@ These are proved for every list, date, outlook and what-if.
 - Saving and reading back, a change of date overnight, and the fit on a phone, with names of any length.
 - That no id is given out twice, through random steps in two tabs. And that Undo and Redo never erase another tab's change, even one that this tab hasn't heard of. A browser has no lock on its storage, so of two saves within a few milliseconds, one can still be lost.
 - That neither **Start a new list** nor **Show an example** replaces saved readers or copies without a yes to a question about that very list, and that a cleared list's names leave the browser's storage.
+- That each text that can't be read is announced and kept until it's discarded, through random steps in two tabs, and that discarding one takes no good list with it.
 - That only a finished date or count is saved, whatever keys led to it, and that typed names stay in their field until they've joined the queue.
 - That the keyboard can reach all that the chart's tooltips say, and that the chosen bar stays in sight.
 - That the Queue, Copies and Loans tabs, and the controls under them, keep their height and can be scrolled to, with long lists and in windows down to 200 pixels high.
@@ -109,7 +111,7 @@ It's in site/src, with each file's tests and styles beside it. [site/catalogs/en
 |-|-|
 | Rules | `waitlist` is what's entered, `forecast` turns that into days, `schedule` lends the copies, `options` compares the changes, `chart` lays out the drawing, and `ladder` chooses a card's bars. `promises`, `timetable` and `advice` state the rules, and never run. The lemmas are in proofs/ |
 | State | `desk` |
-| Views | `app`, `answer`, `entries` and its three editors, `date_field`, `timeline`, `what_if`, `comparison`, `option_card` and `everyone` |
+| Views | `app`, `unread_notice`, `answer`, `entries` and its three editors, `date_field`, `timeline`, `what_if`, `comparison`, `option_card` and `everyone` |
 
 It uses Stet's look, icons, dialog, tabs, toasts, tooltips, sortable, data_table and undo. It leaves these:
 

@@ -8,6 +8,7 @@ import ./desk
 import ./entries { Entries }
 import ./everyone { Everyone }
 import ./timeline { Timeline }
+import ./unread_notice { UnreadNotices }
 
 view Page() {
   <header class="masthead">
@@ -15,6 +16,7 @@ view Page() {
     <p>"A waiting list calculator for libraries"</p>
     <Toolbar/>
   </header>
+  <UnreadNotices/>
   <main class="workspace">
     <div class="headline"><Answer/></div>
     <Entries/>

@@ -1,4 +1,5 @@
 // The page's state: the list, today's date, and whose turn is being asked about.
+import json
 import locale
 import storage
 import time { Date }
@@ -26,6 +27,10 @@ var history = History<Waitlist>.new(max_steps: 200)
 
 // Undo would erase what another tab has done, so a change from there ends the history.
 live saved = storage.slot("waitlist", example(@opened_on), on.outside_change: @history.clear())
+
+// Saved texts that can't be read. Each stays on the device until the person discards it.
+pub var unread = find_unread()
+live other_tabs = storage.watch("waitlist", on.outside_change: @unread = find_unread())
 
 pub live list = @saved.value
 pub live is_example = @saved.found is none
@@ -83,14 +88,50 @@ fn save_if_still(seen: Waitlist, make_change: pure fn(edit Waitlist)) -> Bool {
   save(list => if list == seen { make_change(edit list) }) == seen
 }
 
-// Nothing else writes the list. This returns it as it was before the change.
+// Nothing else changes the list. This returns it as it was before the change.
 fn save(make_change: pure fn(edit Waitlist)) -> Waitlist {
-  @saved.change(list => {
+  replaced = @saved.change(list => {
     before = copy list
     make_change(edit list)
     if list != before { list.retire_ids_of(before) }
     before
   })
+
+  // The save may have come upon a text that this tab hadn't heard of.
+  @unread = find_unread()
+  replaced
+}
+
+// The slot leaves such a text in the list's place until the next save, and then sets it aside as
+// "waitlist.unread", "waitlist.unread.2" and so on.
+fn unread_keys() -> List<Text> {
+  set_aside = Storage.keys(:local).filter(key => key.starts_with("waitlist.unread"))
+  is_unreadable =
+    Storage.get(:local, "waitlist") is some(text) and json.try_decode<Waitlist>(text) is none
+  if is_unreadable { set_aside + ["waitlist"] } else { set_aside }
+}
+
+fn find_unread() -> List<Text> {
+  var texts = List<Text>()
+  for key in unread_keys() {
+    if Storage.get(:local, key) is some(text) and not texts.has(text) { texts.push(text) }
+  }
+
+  texts
+}
+
+// This goes by the text, since another tab may have moved it, and saved a list in its place.
+pub fn discard_unread(text: Str) {
+  for key in unread_keys() {
+    if Storage.get(:local, key) != text { continue }
+    shown = copy @saved.found
+    _ = Storage.set(:local, key, none)
+
+    // While the text was in its place, the list on the page was saved nowhere.
+    if key == "waitlist" and shown is some(list) { @saved.set(list) }
+  }
+
+  @unread = find_unread()
 }
 
 // This returns false if the person keeps the list that they have.

@@ -128,3 +128,14 @@ test "discarding a text keeps the list on the page, even if that couldn't be sav
   tab.reload()
   expect notices(tab) == 0 and tab.is_visible("Queue (13)")
 }
+
+test "two notices fit a phone, and a double click discards just one text" {
+  tab = open_with(cut_short)
+  tab.store(:local, "waitlist.unread", "An older text")
+  tab.resize(320, 700)
+  expect tab.texts(css(".unread b"))
+    == ["Saved list 1 of 2 couldn't be read.", "Saved list 2 of 2 couldn't be read."]
+  expect not tab.overflows_horizontally(css("html"))
+  tab.double_click(css(".unread .alert:first-child button", text: "Discard the text"))
+  expect stored_texts(tab) == [cut_short]
+}

@@ -1,0 +1,24 @@
+// Says that a saved list couldn't be read, for as long as its text is on the device.
+import ./desk
+
+pub view UnreadNotices() {
+  <div class="unread" tabindex="-1">
+    for at, text in desk.unread key text {
+      which = if desk.unread.size == 1 {
+        "The saved list"
+      } else {
+        "Saved list {at + 1} of {desk.unread.size}"
+      }
+
+      <div class="alert warning" role="alert">
+        <p>
+          <b>"{which} couldn't be read."</b>" Its text stays on this device until you discard it."
+        </p>
+        <button on.click={Files.download(Files.from_bytes("unread-list.txt", "text/plain", text))}>
+          "Download the text"
+        </button>
+        <button on.click={desk.discard_unread(text)}>"Discard the text"</button>
+      </div>
+    }
+  </div>
+}
