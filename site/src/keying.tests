@@ -1,7 +1,7 @@
 // A browser reports each date that the keys pass through, and each step of a number, as a change.
 // The list should only ever get the entry that the person ends on. These run in Chromium.
 import random
-import test_tabs { css, open_tab, wait }
+import test_tabs { BrowserTab, css, open_tab, wait }
 
 with test_tabs
 
@@ -38,6 +38,23 @@ test "a date is saved once, on Enter or on leaving it, whatever keys led to it" 
 
     expect tab.value(field) == before and tab.is_disabled("Undo")
   }
+}
+
+// Stet's own notices, and then the page's.
+fn notices(tab: BrowserTab) -> List<Text> { tab.texts(css("#notices > *, .toast")) }
+
+test "a year that isn't in full brings one notice, and so does a day that doesn't exist" {
+  tab = open_tab("/")
+  tab.focus("Target date")
+  for key in "0 4 0 1 0 0 2 7 enter".split(' ') { tab.press(key) }
+  expect notices(tab).size == 1 and notices(tab)[0].contains("Target date: Enter the year in full.")
+  expect tab.value("Target in days") == "42"
+  tab.click("Copies (4)")
+  tab.focus("Print 1: due back")
+  for key in "0 4 3 1 2 0 2 7".split(' ') { tab.press(key) }
+  tab.click("Book")
+  expect notices(tab).count(text => text.starts_with("Print 1: due back: ")) == 1
+  expect tab.value("Print 1: due back") == "2027-03-03"
 }
 
 test "a day that's picked from the calendar counts at once" {
