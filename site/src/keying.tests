@@ -57,6 +57,38 @@ test "a year that isn't in full brings one notice, and so does a day that doesn'
   expect tab.value("Print 1: due back") == "2027-03-03"
 }
 
+// These are the keys for each part of a date, which keep it, change it, spoil it or leave it blank.
+const month_keys: List<Text> = ["right", "0 4", "backspace right"]
+const day_keys: List<Text> = ["right", "1 5", "3 1"]
+const year_keys: List<Text> = ["right", "2 0 2 8", "2 7"]
+
+test "a keyed date brings one notice if it's refused, and none if it's taken, in any field" {
+  set_time_limit(120s)
+  field = each("Print 1: due back", "License 1: due back", "Target date")
+  (month, ending) = (month_keys[each(0..3)], each("enter", "leave"))
+  tab = open_tab("/")
+  for day in day_keys {
+    for year in year_keys {
+      tab.store(:local, "waitlist", none)
+      tab.reload()
+      tab.click("Copies (4)")
+      tab.focus(field)
+      for key in "{month} {day} {year}".split(' ') { tab.press(key) }
+
+      // An entry that's incomplete, or impossible, reads as blank.
+      expected = if tab.value(field) >= "1000" { 0 } else { 1 }
+      if ending == "enter" {
+        tab.press("enter")
+        expect notices(tab).size == expected
+      }
+
+      tab.click("Book")
+      expect notices(tab).size == expected
+      expect expected == 0 or (notices(tab)[0].starts_with(field) and tab.is_disabled("Undo"))
+    }
+  }
+}
+
 test "a day that's picked from the calendar counts at once" {
   tab = open_tab("/")
   tab.click("Copies (4)")
