@@ -101,7 +101,7 @@ These are proved for every list, date, outlook and what-if.
 - That the keyboard can reach all that the chart's tooltips say, and that the chosen bar stays in sight.
 - That the Queue, Copies and Loans tabs, and the controls under them, keep their height and can be scrolled to, with long lists and in windows down to 200 pixels high.
 - That the amounts under a card's bars are at least 6 pixels apart, and the waits above them don't overlap.
-- What each field says of a number that it refuses.
+- What each field says of a number that it refuses, and that a refused date brings just one notice.
 
 ## The code
 

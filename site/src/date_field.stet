@@ -21,7 +21,11 @@ pub view DateField(caption: Str, label: Str, date: Date?, on.finish: Date?) {
   fn finish(text: Str) {
     entry = @held.take() else return
     if Date.parse(text) == entry { return on.finish(entry) }
-    toasts.show("{label}: Enter a real date, with its year in full.", kind: :error)
+
+    // A date that doesn't exist reads as blank. Stet has its own notice for a short year.
+    if text.is_empty() {
+      toasts.show("{label}: Enter a real date, with its year in full.", kind: :error)
+    }
   }
 
   <label
