@@ -90,7 +90,7 @@ These are proved for every list, date, outlook and what-if.
 
 ## What's only tested
 
-- **That returns within the "give or take" put every turn between its early and late dates.** A desk is simulated a day at a time, with overdue and shelved copies, and with what-ifs. It counts each return from its real due date, and a license's too is no earlier than the early outlook has it. Random mixes of early and late returns have to land between those dates, and each outlook has to match the desk loan for loan. For that match alone, a copy whose late day has come is given the due date that the outlook assumes.
+- **That returns within the "give or take" put every turn between its early and late dates.** A desk is simulated a day at a time, with overdue and shelved copies, and with what-ifs. It counts each return from its real due date. A license comes back within the same range, but never late. Random mixes of early and late returns have to land between those dates, and each outlook has to match the desk loan for loan. For that match alone, a copy whose late day has come is given the due date that the outlook assumes.
 - **All that the page shows:** the dates, prices, chart, bars, table and note. Page tests read those back, and compare them with answers that were worked out by hand. That includes the chart's scale and ticks, and the wording of dates and money.
 - That the page's controls make the right edits, and that the chosen reader stays chosen. Random edits to the queue are compared with a plain list.
 - Saving and reading back, a change of date overnight, and the fit on a phone, with names of any length.
