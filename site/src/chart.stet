@@ -111,6 +111,10 @@ pub fn lay_out(now: Situation, plan: Plan, readers: Size) -> Chart {
   for place, loan in now.loans(plan) {
     if place >= readers { break }
     format = formats[loan.lane]
+
+    // However long its pickup and its lateness, a loan has a day with the reader.
+    prove pickup_days(now.list.terms, format) + max(slip(now.list.terms, now.outlook, format), 0)
+      < loan.to - loan.from
     bars.push(Bar {
       place,
       lane: loan.lane,
