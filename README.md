@@ -1,6 +1,6 @@
 # When Is My Turn
 
-A waiting list calculator for libraries. "Fourteenth in line" means little to a student with an essay due, so this page turns a place in line into dates, and says what it would take to bring them forward. It runs in the browser with no server, and the list stays on the device.
+A waiting list calculator for libraries. "Fourteenth in line" means little to a student with an essay due, so this page turns a place in line into dates, says what it would take to bring them forward, and shares one budget among the books. It runs in the browser with no server, and the lists stay on the device.
 
 It's written in Stet, whose pages are experimental. It has only been tried in Chromium.
 
@@ -11,21 +11,42 @@ It's written in Stet, whose pages are experimental. It has only been tried in Ch
 
 ## Using it
 
-The page opens on an example. Change that, or press **Start a new list**.
+The page opens on an example. Change that, or press **Add a book**.
 
-1. Enter the **queue** as a count or as names, the **copies** with their due dates, and the terms of the **loans**. What you type takes effect when you press Enter or leave the field. A day from the calendar counts at once, and so does a number's arrow, unless it would drop a named reader. A number or a date that's refused changes nothing, and a notice says what would do: a price has at most two decimal places, and other numbers are whole. Each change is saved, and can be undone until the page is reloaded or another tab changes the list. A reload loses whatever is typed and not yet entered.
+1. Enter the **queue** as a count or as names, the **copies** with their due dates, and the terms of the **loans**. What you type takes effect when you press Enter or leave the field. A day from the calendar counts at once, and so does a number's arrow, unless it would drop a named reader. A number or a date that's refused changes nothing, and a notice says what would do: a price or the budget has at most two decimal places, and other numbers are whole. Each change is saved, and can be undone until the page is reloaded or another tab changes anything. A reload loses whatever is typed and not yet entered.
 2. Choose a reader by the slider, the chart or the table. The card gives their early, typical and late dates, and copies a note to send them. The slider's last stop is someone who joins today. A line under the chart says which copy they get. While the chosen reader is out of the queue, the page goes back to the last in line.
 3. Set a target, in days or as a date. Three cards say how many print copies or licenses would meet it, or how short the loans would have to be. Their bars show the wait at a few amounts, and at fewer when the numbers are long, but always for no change and for the amount that's needed. **What if** tries any mix of those on the chart, without changing the list.
 
-**Start a new list** asks first, giving the title and the numbers of readers and copies, unless it's the untouched example or has no readers and no copies. If another tab has changed the list by the time you confirm, it asks again, about that list. A cleared list isn't kept on the device, so only Undo can bring it back.
+### Books
 
-If a saved list can't be read, the page opens on the example, with a notice that offers to download the text exactly as it was, or to discard it. The notice and the text stay until then, through edits, reloads and new lists. If it happens again meanwhile, each text has its own notice.
+The page keeps up to 30 books. Each has its own title, queue, copies, terms, prices and target, and they share the currency. A list that was saved before there were books opens as the first one.
+
+- **Add a book** opens an empty one, with the open book's terms, prices and target. It replaces an untouched example.
+- The menu at the top switches books. That keeps the outlook, chooses the last in line and drops the what-if. A title that's blank or repeated is shown with its place, as in "Dune (book 3)".
+- **Remove this book** asks first, giving the title and the numbers of readers and copies, unless it's the untouched example or has no readers and no copies. If another tab has changed that book by the time you confirm, it asks again. Then the first book opens, and removing the only one leaves an empty one. A removed book isn't kept on the device, so only Undo can bring it back.
+- **Show an example** is offered while the only book is blank.
+- Each tab stays on its own book, through reloads too. If another tab removes that book, the page says so and opens the first.
+- What you were typing never lands in another book. Names that are yet to be added wait with their own book.
+- Undo and Redo cover every book and the budget, and open the book that they change. If they take the open book away, the first one opens.
+
+### All books, and the budget
+
+The last table has a row for each book, in the order that they were added. It follows the chart's outlook, and ignores what-ifs. A reader with no turn coming misses the target, and someone who joins today isn't counted. A title opens its book.
+
+The budget is from 0 to 1,000,000, to the cent, and blank means no limit. The page recommends the print copies and licenses, in any mix and for any books, that bring the most readers within their books' targets. Among equals it takes the cheapest, and then the fewest items. It never shortens loans, changes no list, and buys nothing for a book whose target has passed.
+
+A row's **Show on the chart** opens that book, with its purchases as the what-if. **Copy the order** copies a line for each book with purchases, and the total. It names no reader.
+
+### A list that can't be read
+
+If a saved list can't be read, the page opens on the example, with a notice that offers to download the text exactly as it was, or to discard it. The notice and the text stay until then, through edits, reloads and removed books. If it happens again meanwhile, each text has its own notice.
 
 ## Open questions
 
 The brief leaves these open, and this is what was decided.
 
-- **The example is untouched only while it's just as this tab showed it.** So the page asks before clearing one whose terms have changed, or one that **Show an example** saved before a reload.
+- **The example is untouched only while it's just as this tab showed it.** So the page asks before removing one whose terms or currency have changed, or one that **Show an example** saved before a reload, and **Add a book** keeps it. The budget is no part of the example.
+- **The empty book that's left when the only one is removed is another book,** and so is an example that replaces a blank one. So typed names don't carry over to it, and other tabs are told that theirs has gone.
 - **Early and late are bounds, and not odds.** Typical has every print loan come back with the typical lateness. Early and late move every loan by the "give or take", so over a long queue they spread wider than real returns are likely to.
 - **A turn on the target's own day meets it.** The target is for the chosen reader, on the outlook that the chart shows. Choose the last in line to cover everyone.
 - **Every reader takes either format,** whichever is free first.
@@ -38,7 +59,7 @@ The brief leaves these open, and this is what was decided.
 - A license is an electronic copy. It needs no picking up, and can come back early but never late. Its "loans left" don't include the one that it's on now.
 - A new print copy has to be delivered, and a new license works at once. Shorter loans only apply to those that haven't begun.
 - Renewals, closed days, suspended holds and licenses that expire by date aren't counted.
-- The page keeps one book at a time, with up to 500 readers. A new list keeps the terms, the prices and the target.
+- A book has up to 500 readers. Someone who waits for two books counts once for each.
 
 ## The rules, and what's proved
 
