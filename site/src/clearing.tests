@@ -1,6 +1,7 @@
 // A list is only cleared once the person has agreed to a question that describes it.
 import json
 import test_tabs { BrowserTab, css, open_blank_tab, open_tab }
+import ./library { Library }
 import ./waitlist { Waitlist }
 
 with test_tabs
@@ -136,7 +137,7 @@ fn expect_outcome(tab: BrowserTab, book: Book, is_replaced: Bool, by_example: Bo
     return
   }
 
-  list = json.decode_saved<Waitlist>(text)
+  list = json.decode_saved<Library>(text).books[0].list
   expect (list.readers.size, list.holdings.size) == if by_example { (14, 4) } else { (0, 0) }
   expect not is_stored(tab, "Emma")
 }

@@ -26,10 +26,7 @@ pub view Comparison() {
     </div>
     <label class="currency">
       "Prices are in"
-      <select
-        value={desk.list.offers.currency}
-        on.change={desk.change(list => list.offers.currency = value)}
-      >
+      <select value={desk.currency} on.change={desk.set_currency(value)}>
         for currency in Currency.all {
           <option value={currency.name}>{currency.name.upper_ascii()}</option>
         }

@@ -1,4 +1,5 @@
-// The page's state: the list, today's date, and whose turn is being asked about.
+// The page's state: the books, which one is open, today's date, and whose turn is being asked
+// about.
 import json
 import locale
 import storage
@@ -8,8 +9,9 @@ import widgets/dialog
 import widgets/toasts
 import ./example { example }
 import ./forecast { Outlook, Plan, Situation }
+import ./library { Library }
 import ./options { Lever, goal_for }
-import ./waitlist { Waitlist }
+import ./waitlist { Currency, Waitlist }
 import ./words
 
 // A chosen reader stays chosen as the queue moves.
@@ -22,17 +24,21 @@ var tried = Plan {}
 var choice = Choice.last_in_line
 
 // The example as this tab last showed it. Nothing in that was entered by anyone.
-var untouched_example = example(@opened_on)
-var history = History<Waitlist>.new(max_steps: 200)
+var untouched_example = Library(example(@opened_on))
+var history = History<Library>.new(max_steps: 200)
 
 // Undo would erase what another tab has done, so a change from there ends the history.
-live saved = storage.slot("waitlist", example(@opened_on), on.outside_change: @history.clear())
+live saved =
+  storage.slot("waitlist", Library(example(@opened_on)), on.outside_change: @history.clear())
 
 // Saved texts that can't be read. Each stays on the device until the person discards it.
 pub var unread = find_unread()
 live other_tabs = storage.watch("waitlist", on.outside_change: @unread = find_unread())
 
-pub live list = @saved.value
+live kept = @saved.value
+live book = @kept.books[0]
+pub live list = @book.list
+pub live currency = @kept.currency
 pub live is_example = @saved.found is none
 pub live can_undo = @history.can_undo()
 pub live can_redo = @history.can_redo()
@@ -58,42 +64,48 @@ pub live name = words.name_at(@list.readers, @place)
 // The chosen reader's wait as things stand, with no plan.
 pub live wait = @now.wait(Plan {}, @place)
 
-// An edit comes through here, so that it's saved and can be undone. This returns false if the
-// edit changed nothing.
+// Edits the open book. This returns false if the edit changed nothing.
 pub fn change(make_change: pure fn(edit Waitlist)) -> ignorable Bool {
+  id = @book.id
+  take_step(all => all.change_book(id, make_change))
+}
+
+pub fn set_currency(chosen: Currency) { take_step(all => all.currency = chosen) }
+
+// An edit comes through here, so that it's saved and can be undone.
+fn take_step(make_change: pure fn(edit Library)) -> ignorable Bool {
   before = save(make_change)
-  if before == @list { return false }
+  if before == @kept { return false }
   @history.record(before)
   true
 }
 
 pub fn undo() {
-  var version = copy @list
+  var version = copy @kept
   if @history.undo(edit version) { restore(version) }
 }
 
 pub fn redo() {
-  var version = copy @list
+  var version = copy @kept
   if @history.redo(edit version) { restore(version) }
 }
 
-fn restore(version: Waitlist) {
-  if not save_if_still(copy @list, list => list = copy version) {
+fn restore(version: Library) {
+  if not save_if_still(copy @kept, all => all.restore(version)) {
     toasts.show("Another tab has changed the list, so that step is gone.")
   }
 }
 
 // Another tab may have saved a list that this one hasn't heard of yet, and that one has to stay.
-fn save_if_still(seen: Waitlist, make_change: pure fn(edit Waitlist)) -> Bool {
-  save(list => if list == seen { make_change(edit list) }) == seen
+fn save_if_still(seen: Library, make_change: pure fn(edit Library)) -> Bool {
+  save(all => if all == seen { make_change(edit all) }) == seen
 }
 
-// Nothing else changes the list. This returns it as it was before the change.
-fn save(make_change: pure fn(edit Waitlist)) -> Waitlist {
-  replaced = @saved.change(list => {
-    before = copy list
-    make_change(edit list)
-    if list != before { list.retire_ids_of(before) }
+// Nothing else changes the library. This returns it as it was before the change.
+fn save(make_change: pure fn(edit Library)) -> Library {
+  replaced = @saved.change(all => {
+    before = copy all
+    make_change(edit all)
     before
   })
 
@@ -107,7 +119,7 @@ fn save(make_change: pure fn(edit Waitlist)) -> Waitlist {
 fn unread_keys() -> List<Text> {
   set_aside = Storage.keys(:local).filter(key => key.starts_with("waitlist.unread"))
   is_unreadable =
-    Storage.get(:local, "waitlist") is some(text) and json.try_decode<Waitlist>(text) is none
+    Storage.get(:local, "waitlist") is some(text) and json.try_decode<Library>(text) is none
   if is_unreadable { set_aside + ["waitlist"] } else { set_aside }
 }
 
@@ -146,23 +158,23 @@ pub fn start_afresh() -> Bool {
 pub action show_example() {
   skip if running
 
-  if await switch_to(example(@today)) { @untouched_example = @list }
+  if await switch_to(example(@today)) { @untouched_example = @kept }
 }
 
 // Nothing else puts another book in the list's place. A yes counts only for the list that was in
 // the question, so if another tab has saved a different one, the person is asked about that.
-fn switch_to(book: Waitlist) -> Bool {
+fn switch_to(contents: Waitlist) -> Bool {
   var has_asked = false
   loop {
-    seen = copy @list
-    is_empty = seen.readers.is_empty() and seen.holdings.is_empty()
+    (seen, id) = (copy @kept, @book.id)
+    is_empty = @list.readers.is_empty() and @list.holdings.is_empty()
     if has_asked or not (is_empty or seen == @untouched_example) {
-      if not await ask_to_clear(seen, is_again: has_asked) { return false }
+      if not await ask_to_clear(copy @list, is_again: has_asked) { return false }
       has_asked = true
     }
 
-    if save_if_still(seen, list => list.switch_to(book)) {
-      if @list != seen { @history.record(seen) }
+    if save_if_still(seen, all => all.change_book(id, list => list.switch_to(contents))) {
+      if @kept != seen { @history.record(seen) }
       break
     }
   }
@@ -173,12 +185,12 @@ fn switch_to(book: Waitlist) -> Bool {
 }
 
 fn ask_to_clear(list: Waitlist, is_again: Bool) -> Bool {
-  book = if list.title.is_blank() { "this list" } else { "“{list.title}”" }
+  title = if list.title.is_blank() { "this list" } else { "“{list.title}”" }
   news = if is_again { "Another tab has changed the list. " } else { "" }
   readers = list.readers.size.with_noun("reader", "readers")
   copies = list.holdings.size.with_noun("copy", "copies")
   await dialog.confirm(
-    "Clear {book}?",
+    "Clear {title}?",
     detail: "{news}It has {readers} and {copies}. "
       + "Undo can bring it back, until the page is reloaded or another tab changes the list.",
     accept: "Clear the list",

@@ -2,6 +2,7 @@
 // whether or not it has heard of that one.
 import json
 import test_tabs { BrowserTab, open_blank_tab }
+import ./library { Library }
 import ./waitlist { Waitlist }
 
 with test_tabs
@@ -11,12 +12,12 @@ type Steps = List<Step> where it.size <= 10
 
 fn saved_title(tab: BrowserTab) -> Text {
   text = tab.stored(:local, "waitlist") else panic("the test saves a list first")
-  json.decode_saved<Waitlist>(text).title
+  json.decode_saved<Library>(text).books[0].list.title
 }
 
 test "Undo and Redo move through this tab's changes, and never erase another's" (steps: Steps) {
   tab = open_blank_tab()
-  tab.store(:local, "waitlist", json.encode(Waitlist()))
+  tab.store(:local, "waitlist", json.encode(Library(Waitlist())))
   tab.visit("/")
   var title = "", earlier = List<Text>(), later = List<Text>()
   for at, step in steps {
@@ -39,7 +40,12 @@ test "Undo and Redo move through this tab's changes, and never erase another's" 
         title = "Elsewhere {at}"
         earlier.clear()
         later.clear()
-        tab.store(:local, "waitlist", json.encode(Waitlist(title: title)), is_heard: is_heard)
+        tab.store(
+          :local,
+          "waitlist",
+          json.encode(Library(Waitlist(title: title))),
+          is_heard: is_heard,
+        )
       }
     }
 

@@ -2,6 +2,7 @@
 // id whose reader or copy has left, so it must never come to mean another.
 import json
 import test_tabs { BrowserTab, css, open_blank_tab, open_tab }
+import ./library { Library }
 import ./waitlist { Waitlist }
 
 with test_tabs
@@ -26,7 +27,7 @@ const small_list = `{"readers":[{"id":0},{"id":1}],"holdings":[{"id":0,"format":
 
 fn saved_list(tab: BrowserTab) -> Waitlist {
   text = tab.stored(:local, "waitlist") else panic("the test saves a list first")
-  json.decode_saved<Waitlist>(text)
+  json.decode_saved<Library>(text).books[0].list
 }
 
 fn ids_in(list: Waitlist) -> List<Text> {

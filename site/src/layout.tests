@@ -2,6 +2,7 @@
 import json
 import test_tabs { BrowserTab, css, open_blank_tab }
 import time { Date }
+import ./library { Library }
 import ./samples { queue_of }
 import ./waitlist { Format, Holding, QueueSize, Target, Terms, Waitlist }
 
@@ -9,7 +10,7 @@ with test_tabs
 
 fn open_list(list: Waitlist) -> BrowserTab {
   tab = open_blank_tab()
-  tab.store(:local, "waitlist", json.encode(list))
+  tab.store(:local, "waitlist", json.encode(Library(list)))
   tab.visit("/")
   tab
 }

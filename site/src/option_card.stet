@@ -41,7 +41,7 @@ view Verdict(option: Option, is_cheaper: Bool) {
         if option.lever is :shorter_loans {
           "Free, but less time to read"
         } else {
-          {words.money(cost(desk.list.offers, plan), desk.list.offers.currency)}
+          {words.money(cost(desk.list.offers, plan), desk.currency)}
         }
         if is_cheaper { <span class="badge success">"Cheaper to buy"</span> }
       </p>
@@ -121,7 +121,7 @@ view Ladder(option: Option, tallest: Int) {
 
 view Settings(lever: Lever) {
   live offers = desk.list.offers
-  live currency = @offers.currency.name.upper_ascii()
+  live currency = desk.currency.name.upper_ascii()
 
   match lever {
     :print_copies => {

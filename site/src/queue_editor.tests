@@ -1,6 +1,7 @@
 // The top of app.tests says when the example's copies come free.
 import json
 import test_tabs { css, open_blank_tab, open_tab }
+import ./library { Library }
 import ./samples { queue_of }
 import ./waitlist { Waitlist }
 
@@ -98,7 +99,7 @@ test "a typed name is in the queue or still in its field, whatever comes before 
     :new_list => for button in ["Start a new list", "Clear the list"] { tab.click(button) }
     :other_tab => open_tab("/").click("Remove Dev")
     :queue_filled_elsewhere => {
-      full = json.encode(Waitlist(readers: queue_of(max_readers)))
+      full = json.encode(Library(Waitlist(readers: queue_of(max_readers))))
       tab.store(:local, "waitlist", full, is_heard: false)
     }
   }

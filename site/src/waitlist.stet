@@ -1,4 +1,4 @@
-// Everything that a librarian enters about one book. This is what the browser saves.
+// Everything that a librarian enters about one book.
 import json { Json }
 import time { Date }
 import extra/sortable/moves { Move }
@@ -38,7 +38,6 @@ pub type Currency is Json = usd | cad | eur | gbp | aud | nzd | inr | zar
 
 // What the library could do about the wait, and at what price.
 pub data Offers is Json {
-  currency: Currency = :usd,
   print_price: Cost = 28,
   delivery_days: Days = 10,
   license_price: Cost = 55,
@@ -127,6 +126,16 @@ pub fn Waitlist.retire_ids_of(edit self, earlier: Waitlist) {
   claim every holding in earlier.holdings { holding.id <= @retired_id }
 
   @retired_id = max(@retired_id, earlier.highest_id())
+}
+
+// Whether these differ only in which ids have been retired.
+pub spec fn Waitlist.is_same_as(self, other: Waitlist) -> Bool {
+  @title == other.title
+    and @readers == other.readers
+    and @holdings == other.holdings
+    and @terms == other.terms
+    and @offers == other.offers
+    and @target == other.target
 }
 
 fn Waitlist.highest_id(self) -> Int {
@@ -269,5 +278,48 @@ pub fn Waitlist.set_loans_left(edit self, id: Int, loans_left: LoanCount) {
   if edit @holdings.first_where(holding => holding.id == id) is some(holding)
       and holding.format is not :print {
     holding.format = :electronic(loans_left)
+  }
+}
+
+// What the page saved while it kept just one book, whose offers also had the currency.
+pub type LoneList {
+  title: Text = "",
+  readers: List<Reader> = [],
+  holdings: List<Holding> = [],
+  terms: Terms = Terms {},
+  pub readonly offers: LoneOffers = LoneOffers {},
+  target: Target = :within(42),
+  retired_id: Int = 0,
+} where @readers.size <= max_readers
+  claim every later in 0..@readers.size {
+    every earlier in 0..later { @readers[earlier].id != @readers[later].id }
+  }
+  // allow(slow-guard): Copies are entered one at a time, so there are never many.
+  claim every later in 0..@holdings.size {
+    every earlier in 0..later { @holdings[earlier].id != @holdings[later].id }
+  }
+
+pub LoneList is Json
+
+pub data LoneOffers is Json {
+  currency: Currency = :usd,
+  print_price: Cost = 28,
+  delivery_days: Days = 10,
+  license_price: Cost = 55,
+  license_loans: LicenseLoans = 26,
+  shortest_loan: LoanDays = 7,
+}
+
+pub fn LoneList.list(self) -> Waitlist {
+  LoneOffers { print_price, delivery_days, license_price, license_loans, shortest_loan, .. } =
+    @offers
+  Waitlist {
+    title: @title,
+    readers: @readers,
+    holdings: @holdings,
+    terms: @terms,
+    offers: Offers { print_price, delivery_days, license_price, license_loans, shortest_loan },
+    target: @target,
+    retired_id: @retired_id,
   }
 }

@@ -36,7 +36,7 @@ view Result() {
 
   <span class="result">
     "{desk.name}: {words.outcome(desk.today, desk.wait, @wait)}"
-    if @price > 0 { ", for {words.money(@price, desk.list.offers.currency)}" }
+    if @price > 0 { ", for {words.money(@price, desk.currency)}" }
     "."
   </span>
   if desk.goal.is_met_by(@wait) {
