@@ -20,7 +20,7 @@
 html, body { background: var(--paper) }
 h2, h3 { font-family: var(--font-heading) }
 
-.masthead, .workspace { max-width: 96rem; margin-inline: auto; padding-inline: 1.5rem }
+.masthead, .book-bar, .workspace { max-width: 96rem; margin-inline: auto; padding-inline: 1.5rem }
 
 .masthead { display: flex; flex-wrap: wrap; gap: 0.5rem 1rem; align-items: center; padding-block: 1rem }
 .masthead h1 { display: flex; gap: 0.5rem; align-items: center; margin: 0; font-size: 1.5rem }
@@ -48,6 +48,6 @@ dialog.confirm { overflow-wrap: anywhere }
 }
 
 @media (width < 40rem) {
-  .masthead, .workspace { padding-inline: 0.75rem }
+  .masthead, .book-bar, .workspace { padding-inline: 0.75rem }
   .panel { padding-inline: 0.85rem }
 }

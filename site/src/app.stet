@@ -3,6 +3,7 @@ import widgets/dialog
 import widgets/toasts
 import widgets/tooltips
 import ./answer { Answer }
+import ./book_bar { BookBar }
 import ./comparison { Comparison }
 import ./desk
 import ./entries { Entries }
@@ -17,10 +18,12 @@ view Page() {
     <Toolbar/>
   </header>
   <UnreadNotices/>
+  <BookBar/>
   <main class="workspace">
     <div class="headline"><Answer/></div>
-    <Entries/>
-    <div class="details"><Timeline/><Comparison/><Everyone/></div>
+    // The fields start over with each book, so what was typed for one can't land in another.
+    <Entries key={desk.book.id}/>
+    <div class="details" key={desk.book.id}><Timeline/><Comparison/><Everyone/></div>
   </main>
   <dialog.ConfirmDialog/>
   <toasts.ToastList/>
@@ -28,17 +31,6 @@ view Page() {
 }
 
 view Toolbar() {
-  live is_blank =
-    desk.list.title.is_empty() and desk.list.readers.is_empty() and desk.list.holdings.is_empty()
-
-  action start_afresh() {
-    skip if running
-
-    if not await desk.start_afresh() { return }
-    toasts.show("The list is cleared. Undo brings it back.")
-    Window.focus("title")
-  }
-
   <div class="toolbar">
     if desk.is_example { <span class="badge">"Example list"</span> }
     <button
@@ -59,9 +51,5 @@ view Toolbar() {
     >
       <Icon name={icons.redo_2}/>
     </button>
-    if @is_blank {
-      <button class="ghost" on.click={desk.show_example()}>"Show an example"</button>
-    }
-    <button disabled={@is_blank} on.click={start_afresh()}>"Start a new list"</button>
   </div>
 }

@@ -41,7 +41,7 @@ test "the note gives the reader's real dates, and not those of a plan" {
 test "the note gives no date without a copy, and no range for one that's on the shelf" {
   tab = open_tab("/")
   opening = "As of Mar 1, 2027, you'd be 1st in line for this book."
-  tab.click("Start a new list")
+  tab.click("Remove this book")
   tab.click("Copy a note for this reader")
   expect tab.copied() == "{opening} We can't give you a date until the library has another copy."
   tab.click("Copies (0)")

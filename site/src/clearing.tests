@@ -2,31 +2,27 @@
 import json
 import test_tabs { BrowserTab, css, open_blank_tab, open_tab }
 import ./library { Library }
-import ./waitlist { Waitlist }
+import ./steps { is_stored }
 
 with test_tabs
 
 fn open_dune() -> BrowserTab {
   tab = open_tab("/")
   tab.type("Book", "Dune")
-  tab.click("Start a new list")
+  tab.click("Remove this book")
   tab
 }
 
 fn is_asking(tab: BrowserTab) -> Bool { tab.count(css("dialog")) > 0 }
 
-fn is_stored(tab: BrowserTab, word: Str) -> Bool {
-  tab.stored_keys(:local).any(key => (tab.stored(:local, key) else "").contains(word))
-}
-
 test "the question gives the title and the numbers, and declining it changes nothing" {
   tab = open_dune()
   expect is_asking(tab)
-  expect tab.has_text(css("dialog"), "Clear “Dune”?")
+  expect tab.has_text(css("dialog"), "Remove “Dune”?")
   expect tab.has_text(css("dialog"), "It has 14 readers and 4 copies.")
   expect tab.is_focused("Cancel")
   tab.press(each("escape", "enter"))
-  expect not is_asking(tab) and tab.is_focused("Start a new list")
+  expect not is_asking(tab) and tab.is_focused("Remove this book")
   tab.reload()
   expect tab.value("Book") == "Dune"
     and tab.is_visible("Queue (14)")
@@ -35,22 +31,22 @@ test "the question gives the title and the numbers, and declining it changes not
 
 test "confirming clears the list, one Undo brings it back, and no name stays on the device" {
   tab = open_dune()
-  tab.click("Clear the list")
+  tab.click("Remove the book")
   expect tab.value("Book") == "" and tab.is_visible("Queue (0)") and tab.is_visible("Copies (0)")
-  expect tab.is_visible("The list is cleared. Undo brings it back.") and tab.is_focused("Book")
+  expect tab.is_visible("The book is removed. Undo brings it back.") and tab.is_focused("Book")
   tab.click("Undo")
   expect tab.value("Book") == "Dune"
     and tab.is_visible("Queue (14)")
     and tab.is_visible("Copies (4)")
   expect is_stored(tab, "Nadia")
-  for button in ["Start a new list", "Clear the list"] { tab.click(button) }
+  for button in ["Remove this book", "Remove the book"] { tab.click(button) }
   tab.reload()
   expect not is_stored(tab, "Nadia") and tab.stored_keys(:session).is_empty()
 }
 
 test "the untouched example is cleared without a question, each time that it's shown" {
   tab = open_tab("/")
-  for button in ["Start a new list", "Show an example", "Start a new list"] {
+  for button in ["Remove this book", "Show an example", "Remove this book"] {
     tab.click(button)
     expect not is_asking(tab)
   }
@@ -62,10 +58,10 @@ test "a list that another tab changes meanwhile isn't cleared until it has been 
   (tab, other) = (open_dune(), open_tab("/"))
   other.type("Names to add", "Pia")
   other.press("enter")
-  tab.click("Clear the list")
+  tab.click("Remove the book")
   expect is_stored(tab, "Pia") and tab.is_focused("Cancel")
   expect tab.has_text(css("dialog"), "Another tab has changed the list. It has 15 readers and 4")
-  tab.click("Clear the list")
+  tab.click("Remove the book")
   expect not is_stored(tab, "Pia")
   tab.click("Undo")
   expect other.is_visible("Queue (15)")
@@ -74,18 +70,18 @@ test "a list that another tab changes meanwhile isn't cleared until it has been 
 test "the second half of a double click doesn't answer a question that the first half opened" {
   tab = open_tab("/")
   tab.click("Remove Ben")
-  tab.double_click("Start a new list")
+  tab.double_click("Remove this book")
   open_tab("/").click("Remove Dev")
-  tab.double_click("Clear the list")
+  tab.double_click("Remove the book")
   expect is_stored(tab, "Nadia") and tab.has_text(css("dialog"), "It has 12 readers")
 }
 
 test "a list that couldn't be saved is asked about too" {
   tab = open_tab("/")
   tab.set_storage_full(true)
-  for button in ["Remove Ben", "Start a new list"] { tab.click(button) }
+  for button in ["Remove Ben", "Remove this book"] { tab.click(button) }
   expect tab.has_text(css("dialog"), "It has 13 readers")
-  tab.click("Clear the list")
+  tab.click("Remove the book")
   expect not is_asking(tab) and tab.is_visible("Queue (0)")
 }
 
@@ -93,22 +89,22 @@ test "the question fits a phone, with a title of any length" {
   tab = open_tab("/")
   tab.resize(320, 600)
   tab.type("Book", "W".repeat(200))
-  tab.click("Start a new list")
+  tab.click("Remove this book")
   box = tab.bounding_box(css("dialog"))
   expect box.x >= 0.0
     and box.x + box.width <= 320.0
     and not tab.overflows_horizontally(css("dialog"))
-  tab.click("Clear the list")
+  tab.click("Remove the book")
   expect tab.is_visible("Queue (0)")
 }
 
 // A saved list, and what a question has to say of it.
 table Book   | saved: Str                                 | title: Str  | size: Str {
-  blank      | `{}`                                       | "this list" | "0 readers and 0 copies"
+  blank      | `{}`                                       | "this book" | "0 readers and 0 copies"
   title_only | `{"title":"Emma"}`                         | "“Emma”"    | "0 readers and 0 copies"
-  one_reader | `{"readers":[{"id":1,"name":"Pia"}]}`      | "this list" | "1 reader and 0 copies"
-  renamed    | `{"readers":[{"id":1,"name":"Quinn"}]}`    | "this list" | "1 reader and 0 copies"
-  one_copy   | `{"holdings":[{"id":1,"format":"print"}]}` | "this list" | "0 readers and 1 copy"
+  one_reader | `{"readers":[{"id":1,"name":"Pia"}]}`      | "this book" | "1 reader and 0 copies"
+  renamed    | `{"readers":[{"id":1,"name":"Quinn"}]}`    | "this book" | "1 reader and 0 copies"
+  one_copy   | `{"holdings":[{"id":1,"format":"print"}]}` | "this book" | "0 readers and 1 copy"
 }
 
 fn Book.needs_a_question(self) -> Bool { self is not :blank and self is not :title_only }
@@ -124,7 +120,7 @@ fn open_book(book: Book?) -> BrowserTab {
 // The book has to be in the question, and still saved, and is replaced only on a yes.
 fn answer_for(tab: BrowserTab, book: Book, answer: Str) {
   expect tab.stored(:local, "waitlist") == book.saved
-  expect tab.has_text(css("dialog"), "Clear {book.title}?")
+  expect tab.has_text(css("dialog"), "Remove {book.title}?")
   expect tab.has_text(css("dialog"), "It has {book.size}.")
   tab.click(answer)
 }
@@ -145,11 +141,11 @@ fn expect_outcome(tab: BrowserTab, book: Book, is_replaced: Bool, by_example: Bo
 test "no button replaces saved readers or copies unasked, even if this tab hasn't heard of them" {
   set_time_limit(120s)
   shown: Book? = each(none, some(Book.blank), some(Book.title_only))
-  (book, answer) = (Book.all[each(1..Book.all.size)], each("Cancel", "Clear the list"))
+  (book, answer) = (Book.all[each(1..Book.all.size)], each("Cancel", "Remove the book"))
   tab = open_book(shown)
   tab.store(:local, "waitlist", book.saved, is_heard: each(true, false))
   by_example = tab.is_visible("Show an example")
-  tab.click(if by_example { "Show an example" } else { "Start a new list" })
+  tab.click(if by_example { "Show an example" } else { "Remove this book" })
   if book.needs_a_question() { answer_for(tab, book, answer) }
   expect_outcome(
     tab,
@@ -161,12 +157,12 @@ test "no button replaces saved readers or copies unasked, even if this tab hasn'
 
 test "a yes counts only for the list in the question, whatever is saved in its place" {
   set_time_limit(120s)
-  (book, answer) = (Book.all[each(0..Book.all.size)], each("Cancel", "Clear the list"))
+  (book, answer) = (Book.all[each(0..Book.all.size)], each("Cancel", "Remove the book"))
   tab = open_book(:one_reader)
-  tab.click("Start a new list")
+  tab.click("Remove this book")
   if book != :one_reader {
     tab.store(:local, "waitlist", book.saved, is_heard: each(true, false))
-    tab.click("Clear the list")
+    tab.click("Remove the book")
   }
 
   answer_for(tab, book, answer)
@@ -179,6 +175,6 @@ test "a cleared list's names are gone even if it had a field that this version d
   tab.store(:local, "waitlist", `{"shelf":"B2","readers":[{"id":1,"name":"Pia"}]}`)
   tab.visit("/")
   if each(false, true) { tab.type("Book", "Emma") }
-  for button in ["Start a new list", "Clear the list"] { tab.click(button) }
+  for button in ["Remove this book", "Remove the book"] { tab.click(button) }
   expect not is_stored(tab, "Pia")
 }

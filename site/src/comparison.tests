@@ -1,13 +1,9 @@
 // The top of app.tests says when the example's copies come free. By day 42 they serve 7 of its 14
 // readers. A new print copy is free on days 10 and 36, and a new license on days 0, 21 and 42.
 import test_tabs { BrowserTab, css, open_tab, wait }
+import ./steps { enter }
 
 with test_tabs
-
-fn enter(tab: BrowserTab, field: Str, text: Str) {
-  tab.type(field, text)
-  tab.press("enter")
-}
 
 fn amounts(tab: BrowserTab) -> List<Text> { tab.texts(css(".option .amount")) }
 
@@ -88,7 +84,7 @@ test "a date that has passed is pointed out, and a blank target is ignored" {
 
 test "a library with no copies is told what to buy" {
   tab = open_tab("/")
-  tab.click("Start a new list")
+  tab.click("Remove this book")
   enter(tab, "Readers waiting", "3")
   expect amounts(tab) == ["2 more copies", "1 more license", "Not enough"]
   expect tab.texts(css(".licenses .outcome")) == ["Apr 12, 2027, instead of never"]

@@ -36,7 +36,11 @@ pub var unread = find_unread()
 live other_tabs = storage.watch("waitlist", on.outside_change: @unread = find_unread())
 
 live kept = @saved.value
-live book = @kept.books[0]
+pub live books = @kept.books
+
+// Edits go to the book with this id, so if that has been removed, they change nothing.
+var open_id = @books[0].id
+pub live book = @kept.book(@open_id) else @books[0]
 pub live list = @book.list
 pub live currency = @kept.currency
 pub live is_example = @saved.found is none
@@ -66,7 +70,7 @@ pub live wait = @now.wait(Plan {}, @place)
 
 // Edits the open book. This returns false if the edit changed nothing.
 pub fn change(make_change: pure fn(edit Waitlist)) -> ignorable Bool {
-  id = @book.id
+  id = @open_id
   take_step(all => all.change_book(id, make_change))
 }
 
@@ -91,9 +95,14 @@ pub fn redo() {
 }
 
 fn restore(version: Library) {
-  if not save_if_still(copy @kept, all => all.restore(version)) {
-    toasts.show("Another tab has changed the list, so that step is gone.")
+  seen = copy @kept
+  if not save_if_still(seen, all => all.restore(version)) {
+    return toasts.show("Another tab has changed the list, so that step is gone.")
   }
+
+  // A step changes one book at most. If it takes the open one away, `book` is the first.
+  changed = @books.first_where(one => not seen.books.has(one))?.id else @book.id
+  if changed != @open_id { open_book(changed) }
 }
 
 // Another tab may have saved a list that this one hasn't heard of yet, and that one has to stay.
@@ -146,54 +155,78 @@ pub fn discard_unread(text: Str) {
   @unread = find_unread()
 }
 
-// This returns false if the person keeps the list that they have.
-pub fn start_afresh() -> Bool {
-  if not await switch_to(Waitlist()) { return false }
-
-  // The slot sets a list's text aside here if a save drops one of its fields, names and all.
-  _ = Storage.set(:local, "waitlist.replaced", none)
-  true
+pub fn open_book(id: Int) {
+  @open_id = id
+  @choice = :last_in_line
+  @tried = Plan {}
 }
+
+// This returns false if there's no room for another.
+pub fn add_book() -> Bool {
+  (shown, untouched) = (copy @list, copy @untouched_example)
+  is_added = take_step(all => {
+    if is_just(all, untouched) { all.remove_book(all.books[0].id) } else { all.add_book(shown) }
+  })
+
+  if is_added { open_book(@kept.last_id) }
+  is_added
+}
+
+// The budget is no part of an example.
+fn is_just(all: Library, sample: Library) -> Bool {
+  all.books == sample.books and all.currency == sample.currency
+}
+
+// This returns false if the person keeps the book, or it has gone already.
+pub fn remove_book() -> Bool { await ask_and_remove(Waitlist(), must_be_alone: false) }
 
 pub action show_example() {
   skip if running
 
-  if await switch_to(example(@today)) { @untouched_example = @kept }
+  if await ask_and_remove(example(@today), must_be_alone: true) { @untouched_example = @kept }
 }
 
-// Nothing else puts another book in the list's place. A yes counts only for the list that was in
-// the question, so if another tab has saved a different one, the person is asked about that.
-fn switch_to(contents: Waitlist) -> Bool {
-  var has_asked = false
+// Nothing else removes a book that anyone has entered. A yes counts only for the list that was in
+// the question, so if another tab has changed that book, the person is asked again.
+fn ask_and_remove(successor: Waitlist, must_be_alone: Bool) -> Bool {
+  id = @open_id
+  var agreed: Waitlist? = none
   loop {
-    (seen, id) = (copy @kept, @book.id)
-    is_empty = @list.readers.is_empty() and @list.holdings.is_empty()
-    if has_asked or not (is_empty or seen == @untouched_example) {
-      if not await ask_to_clear(copy @list, is_again: has_asked) { return false }
-      has_asked = true
+    seen = copy @kept
+    doomed = seen.book(id)?.list else return false
+    if must_be_alone and seen.books.size > 1 { return false }
+    is_empty = doomed.readers.is_empty() and doomed.holdings.is_empty()
+    is_cleared = if agreed is none {
+      is_empty or is_just(seen, @untouched_example)
+    } else {
+      agreed == doomed
     }
 
-    if save_if_still(seen, all => all.change_book(id, list => list.switch_to(contents))) {
-      if @kept != seen { @history.record(seen) }
+    if not is_cleared {
+      if not await ask_to_remove(doomed, is_again: agreed is not none) { return false }
+      agreed = doomed
+    } else if save_if_still(seen, all => all.remove_book(id, successor: successor)) {
+      @history.record(seen)
       break
     }
   }
 
-  @choice = :last_in_line
-  @tried = Plan {}
+  // The slot sets a list's text aside here if a save drops one of its fields, names and all.
+  _ = Storage.set(:local, "waitlist.replaced", none)
+  open_book(@books[0].id)
   true
 }
 
-fn ask_to_clear(list: Waitlist, is_again: Bool) -> Bool {
-  title = if list.title.is_blank() { "this list" } else { "“{list.title}”" }
+fn ask_to_remove(list: Waitlist, is_again: Bool) -> Bool {
+  title = if list.title.is_blank() { "this book" } else { "“{list.title}”" }
   news = if is_again { "Another tab has changed the list. " } else { "" }
   readers = list.readers.size.with_noun("reader", "readers")
   copies = list.holdings.size.with_noun("copy", "copies")
   await dialog.confirm(
-    "Clear {title}?",
+    "Remove {title}?",
     detail: "{news}It has {readers} and {copies}. "
-      + "Undo can bring it back, until the page is reloaded or another tab changes the list.",
-    accept: "Clear the list",
+      + "Undo can bring it back, until the page is reloaded or another tab changes anything.",
+    accept: "Remove the book",
     is_destructive: true,
   )
 }

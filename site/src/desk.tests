@@ -26,20 +26,20 @@ test "changes are undone and redone one at a time" {
   expect tab.count(css(".bar")) == 13
 }
 
-test "a new list keeps the library's terms, and can be undone" {
+test "the empty book that follows the only one keeps its terms, and can be undone" {
   tab = open_tab("/")
   tab.click("Loans")
   tab.type("Loan length", "28")
-  for button in ["Start a new list", "Clear the list"] { tab.click(button) }
+  for button in ["Remove this book", "Remove the book"] { tab.click(button) }
   expect tab.value("Book") == "" and tab.value("Loan length") == "28"
   expect tab.is_visible("Add a copy to see who has it when.")
   tab.click("Undo")
   expect tab.texts(css(".answer h2")) == ["Nadia can expect a turn in 119 days."]
 }
 
-test "a double click on Start a new list leaves it blank, with the example on offer" {
+test "a double click on Remove this book leaves it blank, with the example on offer" {
   tab = open_tab("/")
-  tab.double_click("Start a new list")
+  tab.double_click("Remove this book")
   expect tab.count(css(".bar")) == 0
   tab.click("Show an example")
   expect tab.count(css(".bar")) == 14
@@ -71,7 +71,7 @@ test "Undo brings back a list that this tab only heard of as it was clearing its
   tab = open_tab("/")
   tab.click("Remove Ben")
   tab.store(:local, "waitlist", emma, is_heard: false)
-  for button in ["Start a new list", "Clear the list", "Clear the list"] { tab.click(button) }
+  for button in ["Remove this book", "Remove the book", "Remove the book"] { tab.click(button) }
   expect tab.is_enabled("Undo")
   tab.click("Undo")
   expect tab.value("Book") == "Emma" and tab.is_disabled("Undo")
@@ -122,7 +122,7 @@ test "the page still works when nothing can be saved" {
 test "a plan for one book isn't carried over to the next" {
   tab = open_tab("/")
   tab.click("One more license")
-  tab.click("Start a new list")
+  tab.click("Remove this book")
   expect tab.texts(css(".stepper span")) == ["+0 print", "+0 licenses", "21-day loans"]
 }
 

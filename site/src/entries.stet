@@ -7,9 +7,10 @@ import ./terms_editor { TermsEditor }
 
 type Section = queue | copies | loans
 
-pub view Entries() {
-  var section = Section.queue
+// This stays as it is from one book to the next.
+var section = Section.queue
 
+pub view Entries() {
   <section class="panel entries stack" aria-label="The book and its waiting list">
     <label>
       "Book"

@@ -25,7 +25,7 @@ test "a reader who is found by name keeps their place, and can be asked about" {
 
 test "the table says when there's no date, or nobody" {
   tab = open_tab("/")
-  tab.click("Start a new list")
+  tab.click("Remove this book")
   expect tab.is_visible("Nobody is waiting.")
   tab.type("Readers waiting", "1")
   tab.press("enter")

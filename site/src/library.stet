@@ -35,6 +35,60 @@ pub fn Library.new(take list: Waitlist, currency: Currency = :usd) -> Library {
 
 pub fn Library.book(self, id: Int) -> read Book? { @books.first_where(book => book.id == id) }
 
+// The new book is empty, and has the terms, the prices and the target of the given list.
+pub fn Library.add_book(edit self, like: Waitlist) -> ignorable Bool {
+  claim result == (old @books.size < max_books)
+  claim if result {
+    @books == old @books + [@books[old @books.size]]
+      and @books[old @books.size].id == @last_id > old @last_id
+      and is_made_from(@books[old @books.size].list, like, Waitlist())
+      and self == Library { ..old self, books: @books, last_id: @last_id }
+  } else {
+    self == old self
+  }
+
+  if @books.size == max_books { return false }
+  @books.push(@new_book(like, Waitlist()))
+  @last_id += 1
+  true
+}
+
+// There's always a book, so if this is the only one, a new one takes its place.
+pub fn Library.remove_book(edit self, id: Int, successor: Waitlist = Waitlist()) {
+  claim self == Library { ..old self, books: @books, last_id: @last_id }
+    and @last_id >= old @last_id
+  claim if old @books.size == 1 and (old @books)[0].id == id {
+    @books.size == 1
+      and @books[0].id > old @last_id
+      and is_made_from(@books[0].list, (old @books)[0].list, successor)
+  } else {
+    @books == (old @books).filter(book => book.id != id)
+  }
+
+  at = @books.find_where(book => book.id == id) else return
+  if @books.size > 1 {
+    _ = @books.remove(at)
+  } else {
+    @books[0] = @new_book(copy @books[0].list, successor)
+    @last_id += 1
+  }
+}
+
+fn Library.new_book(self, like: Waitlist, contents: Waitlist) -> Book {
+  var list = copy like
+  list.switch_to(contents)
+  Book { id: @last_id + 1, list }
+}
+
+spec fn is_made_from(list: Waitlist, like: Waitlist, contents: Waitlist) -> Bool {
+  list.terms == like.terms
+    and list.offers == like.offers
+    and list.target == like.target
+    and list.title == contents.title
+    and list.readers.size == contents.readers.size
+    and list.holdings.size == contents.holdings.size
+}
+
 // If that book has been removed, nothing changes.
 pub fn Library.change_book(edit self, id: Int, make_change: pure fn(edit Waitlist)) {
   claim self == Library { ..old self, books: @books } and @books.size == old @books.size

@@ -1,18 +1,14 @@
 // What the page says of an overdue print copy. A test's clock starts on March 1, 2027.
 import test_tabs { BrowserTab, css, open_tab, wait }
+import ./steps { enter }
 
 with test_tabs
-
-fn enter(tab: BrowserTab, field: Str, text: Str) {
-  tab.type(field, text)
-  tab.press("enter")
-}
 
 // Two readers wait for one print copy, which is 10 days late, give or take 4. It goes round in 29,
 // 33 or 37 days. The first reader is chosen.
 fn open_small_list(due: Str) -> BrowserTab {
   tab = open_tab("/")
-  tab.click("Start a new list")
+  tab.click("Remove this book")
   enter(tab, "Readers waiting", "2")
   tab.click("Loans")
   enter(tab, "Typical lateness", "10")

@@ -101,18 +101,19 @@ action show_the_back_of_the_queue() {
   Window.scroll_into_view("reader-{last.id}")
 }
 
-// This outlasts its field, which goes while the copies or the loans are shown.
-var typed = ""
+// This is by book. It outlasts its field, which goes while another section or book is shown.
+var typed_for = Map<Int, Text>()
 
 view AddReaders() {
+  live typed: Text = @typed_for.get(desk.book.id) else ""
   live names: List<Text> =
     @typed.lines().map(line => Text(unicode.trim(line))).filter(name => not name.is_empty())
   live room = max_readers - desk.list.readers.size
 
   fn add() {
-    joining = @names
+    (joining, id) = (@names, desk.book.id)
     if not desk.change(list => list.add_readers(joining)) { return }
-    @typed = ""
+    _ = @typed_for.swap_remove(id)
     show_the_back_of_the_queue()
   }
 
@@ -121,7 +122,8 @@ view AddReaders() {
       aria-label="Names to add"
       placeholder="Type a name, or paste a list"
       rows="1"
-      value={edit @typed}
+      value={@typed}
+      on.input={@typed_for[desk.book.id] = value}
       on.keydown.enter.prevent={add()}
     ></textarea>
     <button disabled={@names.is_empty() or @names.size > @room}>"Add"</button>

@@ -84,7 +84,7 @@ test "names that are yet to be added are still there after a look at the copies"
 }
 
 // The last of these is a save that this tab hasn't heard of, which leaves no room for the names.
-type Detour = copies | loans | undo | new_list | other_tab | queue_filled_elsewhere
+type Detour = copies | loans | undo | removed_book | other_book | other_tab | queue_filled_elsewhere
 
 test "a typed name is in the queue or still in its field, whatever comes before Add" {
   set_time_limit(120s)
@@ -96,7 +96,16 @@ test "a typed name is in the queue or still in its field, whatever comes before 
     :copies => tab.click("Copies (4)")
     :loans => tab.click("Loans")
     :undo => tab.click("Undo")
-    :new_list => for button in ["Start a new list", "Clear the list"] { tab.click(button) }
+    :removed_book => {
+      for button in ["Remove this book", "Remove the book"] { tab.click(button) }
+      expect tab.value("Names to add") == ""
+      tab.click("Undo")
+    }
+    :other_book => {
+      tab.click("Add a book")
+      expect tab.value("Names to add") == ""
+      tab.type("Open book", "The Left Hand of Darkness")
+    }
     :other_tab => open_tab("/").click("Remove Dev")
     :queue_filled_elsewhere => {
       full = json.encode(Library(Waitlist(readers: queue_of(max_readers))))
@@ -242,7 +251,7 @@ test "someone who joins in another tab isn't taken for a chosen reader who was r
 
 test "a tab that has missed a new list doesn't remove one of its readers for one of the old" {
   (stale, other) = (open_tab("/"), open_tab("/", browser: "other"))
-  other.click("Start a new list")
+  other.click("Remove this book")
   other.paste("Names to add", "Pia\nQuinn")
   other.press("enter")
   stale.store(:local, "waitlist", other.stored(:local, "waitlist"), is_heard: false)

@@ -52,7 +52,7 @@ test "any text that can't be read is offered exactly as it was, and discarding i
     `{"readers":[{"id":1},{"id":1}]}`,
   )
   tab = open_with(text)
-  step = each("Loans", "Remove Ben", "Start a new list")
+  step = each("Loans", "Remove Ben", "Remove this book")
   tab.click(step)
   tab.click("Download the text")
   expect tab.downloads().map(file => file.body) == [text.bytes.list()]

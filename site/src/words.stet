@@ -2,6 +2,7 @@
 import locale
 import messages { DateStyle }
 import time { Date }
+import ./library { Book }
 import ./waitlist { Currency, Price, Reader }
 
 // Place 0 is "1st".
@@ -22,6 +23,13 @@ expect [0, 1, 2, 3, 10, 12, 20, 111].map(place => ordinal(place)).join(" ")
 pub fn name_at(readers: [Reader], place: Size) -> Text {
   reader = readers.get(place) else return "A new reader"
   if reader.name.is_blank() { "Reader {place + 1}" } else { reader.name }
+}
+
+// A title that wouldn't tell its book from the others is given with its place.
+pub fn title_at(books: [Book], at: Size) -> Text {
+  title = books[at].list.title
+  if title.is_blank() { return "Untitled (book {at + 1})" }
+  if books.count(book => book.list.title == title) > 1 { "{title} (book {at + 1})" } else { title }
 }
 
 pub fn days(count: Int) -> Text { count.with_noun("day", "days") }
