@@ -41,7 +41,7 @@ test "confirming clears the list, one Undo brings it back, and no name stays on 
   expect is_stored(tab, "Nadia")
   for button in ["Remove this book", "Remove the book"] { tab.click(button) }
   tab.reload()
-  expect not is_stored(tab, "Nadia") and tab.stored_keys(:session).is_empty()
+  expect not is_stored(tab, "Nadia") and tab.stored_keys(:session) == ["open book"]
 }
 
 test "the untouched example is cleared without a question, each time that it's shown" {

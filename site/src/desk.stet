@@ -39,7 +39,7 @@ live kept = @saved.value
 pub live books = @kept.books
 
 // Edits go to the book with this id, so if that has been removed, they change nothing.
-var open_id = @books[0].id
+var open_id = Storage.get(:session, "open book")?.to_int() else @books[0].id
 pub live book = @kept.book(@open_id) else @books[0]
 pub live list = @book.list
 pub live currency = @kept.currency
@@ -241,6 +241,26 @@ pub fn try_out(chosen: Plan) { @tried = chosen }
 
 fn read_date() -> Date {
   locale.local_date(Clock.now()) else panic("the clock is out of range")
+}
+
+// Each tab remembers its own book. This tab opens another as it removes one, so a book that's
+// missing here was removed elsewhere, unless it could never be saved.
+task follow_the_book {
+  restart on @open_id, @book.id
+
+  if @book.id != @open_id {
+    if @open_id <= @kept.last_id {
+      opened = words.title_at(@books, 0)
+      toasts.show(
+        "Another tab has removed this tab's book. “{opened}” is open now.",
+        kind: :warning,
+      )
+    }
+
+    open_book(@book.id)
+  }
+
+  _ = Storage.set(:session, "open book", "{@open_id}")
 }
 
 // A desk may leave the page open overnight.
