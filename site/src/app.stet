@@ -2,6 +2,7 @@ import icons { Icon }
 import widgets/dialog
 import widgets/toasts
 import widgets/tooltips
+import ./all_books { AllBooks }
 import ./answer { Answer }
 import ./book_bar { BookBar }
 import ./comparison { Comparison }
@@ -23,7 +24,12 @@ view Page() {
     <div class="headline"><Answer/></div>
     // The fields start over with each book, so what was typed for one can't land in another.
     <Entries key={desk.book.id}/>
-    <div class="details" key={desk.book.id}><Timeline/><Comparison/><Everyone/></div>
+    <div class="details">
+      <Timeline key={desk.book.id}/>
+      <Comparison key={desk.book.id}/>
+      <Everyone key={desk.book.id}/>
+      <AllBooks/>
+    </div>
   </main>
   <dialog.ConfirmDialog/>
   <toasts.ToastList/>

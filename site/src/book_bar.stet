@@ -36,7 +36,15 @@ pub view BookBar() {
     if @is_blank {
       <button class="ghost" on.click={desk.show_example()}>"Show an example"</button>
     }
+    <button class="ghost end" on.click={go_to_all_books()}>
+      "All books and the budget"<Icon name={icons.arrow_down}/>
+    </button>
   </div>
+}
+
+fn go_to_all_books() {
+  Window.focus("all-books")
+  Window.scroll_to("all-books")
 }
 
 fn add_book() {

@@ -48,6 +48,9 @@ pub live can_undo = @history.can_undo()
 pub live can_redo = @history.can_redo()
 pub live now = Situation { list: @list, today: @today, outlook: @outlook }
 
+pub live situations =
+  @books.map(one => Situation { list: one.list, today: @today, outlook: @outlook })
+
 // The place after the last reader stands for someone who joins today.
 pub live place: Size = match @choice {
   :reader(id) if @list.readers.find_where(reader => reader.id == id) is some(found) => found

@@ -1,0 +1,66 @@
+// A table of how every book stands, on the chart's outlook and with no what-if.
+import fields
+import extra/data_table { Query }
+import ./desk
+import ./standing { standing_of }
+import ./words
+
+data Row { id: Int, title: Text, readers: Size, copies: Size, longest_wait: Text, missing: Int }
+
+Row is fields.Fields
+
+fn rows() -> List<Row> {
+  List.filled_by(desk.books.size, at => {
+    (now, title) = (desk.situations[at], words.title_at(desk.books, at))
+    (readers, standing) = (now.list.readers.size, standing_of(now))
+    Row {
+      id: desk.books[at].id,
+      title,
+      readers,
+      copies: now.list.holdings.size,
+      longest_wait: match standing.longest_wait {
+        some(days) => words.days(days)
+        none if readers == 0 => "Nobody waiting"
+        none if standing.undated == readers => "Nobody has a date"
+        none => "No date for {standing.undated.with_noun("reader", "readers")}"
+      },
+      missing: standing.missing,
+    }
+  })
+}
+
+pub view AllBooks() {
+  live columns = [
+    data_table.column("title", "Title", sortable: false, cell_class: "wrap"),
+    data_table.column("readers", "Readers", sortable: false),
+    data_table.column("copies", "Copies", sortable: false),
+    data_table.column("longest_wait", "Longest wait", sortable: false, numeric: true),
+    data_table.column("missing", "Miss the target", sortable: false),
+  ]
+
+  // One page has room for every book.
+  live table = data_table.table(rows(), row => "{row.id}", @columns, query: Query { page_size: 50 })
+
+  <section id="all-books" class="panel all-books" tabindex="-1" aria-labelledby="all-books-title">
+    <header><h2 id="all-books-title">"All books, on the {desk.outlook.name} outlook"</h2></header>
+    <data_table.Table table={@table} label="All books" class="in-pane">
+      view cell(row, field) {
+        match field {
+          "title" => <button
+            class="link"
+            aria-current={row.id == desk.book.id}
+            on.click={open(row.id)}
+          >
+            {row.title}
+          </button>
+          else => "{@table.cell_text(row, field)}"
+        }
+      }
+    </data_table.Table>
+  </section>
+}
+
+fn open(id: Int) {
+  desk.open_book(id)
+  Window.focus("open-book")
+}
