@@ -1,8 +1,10 @@
 // Every book's waiting list, and what they share. This is what the browser saves.
 import json { Json }
-import ./waitlist { Currency, LoneList, Waitlist }
+import ./waitlist { Currency, LoneList, Price, Waitlist }
 
 pub const max_books = 30
+
+pub type Budget = Price where 0 <= it <= 1_000_000
 
 // Titles may repeat or be blank, so a book is known by its id.
 pub data Book is Json { key id: Int, list: Waitlist }

@@ -2,6 +2,7 @@
 import ./forecast { Plan, Situation }
 import ./options { goal_for }
 import ./schedule { count_served }
+import ./sharing { Item, Need }
 import ./waitlist { QueueSize }
 
 pub data Standing {
@@ -42,3 +43,14 @@ pub fn count_missing(now: Situation, plan: Plan) -> QueueSize {
 
 // This is negative once the target has passed.
 pub fn days_allowed(now: Situation) -> Int { goal_for(now, 0).days }
+
+// What new copies could do for this book. Nothing can meet a target that has passed.
+pub fn need_of(now: Situation) -> Need {
+  (offers, days, owned) = (now.list.offers, days_allowed(now), now.list.holdings.size)
+  new_copies = now.supplies(Plan { print_copies: 1, licenses: 1 })[owned..].list()
+  Need {
+    readers: if days < 0 { 0 } else { count_missing(now, Plan {}) },
+    print: Item { serves: count_served(new_copies[..1], days), price: offers.print_price },
+    license: Item { serves: count_served(new_copies[1..], days), price: offers.license_price },
+  }
+}
