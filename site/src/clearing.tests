@@ -172,7 +172,12 @@ test "a yes counts only for the list in the question, whatever is saved in its p
 // Stet sets aside the text of a list if a save drops one of its fields.
 test "a cleared list's names are gone even if it had a field that this version doesn't know" {
   tab = open_blank_tab()
-  tab.store(:local, "waitlist", `{"shelf":"B2","readers":[{"id":1,"name":"Pia"}]}`)
+  list = `{"shelf":"B2","readers":[{"id":1,"name":"Pia"}]}`
+  tab.store(
+    :local,
+    "waitlist",
+    each(list, `{"stet_version":2,"books":[{"id":0,"list":` + list + "}]}"),
+  )
   tab.visit("/")
   if each(false, true) { tab.type("Book", "Emma") }
   for button in ["Remove this book", "Remove the book"] { tab.click(button) }

@@ -9,10 +9,13 @@ import widgets/dialog
 import widgets/toasts
 import ./example { example }
 import ./forecast { Outlook, Plan, Situation }
-import ./library { Library }
+import ./library { Budget, Library }
 import ./options { Lever, goal_for }
 import ./waitlist { Currency, Waitlist }
 import ./words
+
+// The slot sets a text aside here if a save drops one of its fields, names and all.
+const spare_key = "waitlist.replaced"
 
 // A chosen reader stays chosen as the queue moves.
 type Choice = last_in_line | reader(id: Int) | newcomer
@@ -43,6 +46,7 @@ var open_id = Storage.get(:session, "open book")?.to_int() else @books[0].id
 pub live book = @kept.book(@open_id) else @books[0]
 pub live list = @book.list
 pub live currency = @kept.currency
+pub live budget = @kept.budget
 pub live is_example = @saved.found is none
 pub live can_undo = @history.can_undo()
 pub live can_redo = @history.can_redo()
@@ -78,6 +82,8 @@ pub fn change(make_change: pure fn(edit Waitlist)) -> ignorable Bool {
 }
 
 pub fn set_currency(chosen: Currency) { take_step(all => all.currency = chosen) }
+
+pub fn set_budget(amount: Budget?) { take_step(all => all.budget = amount) }
 
 // An edit comes through here, so that it's saved and can be undone.
 fn take_step(make_change: pure fn(edit Library)) -> ignorable Bool {
@@ -120,6 +126,12 @@ fn save(make_change: pure fn(edit Library)) -> Library {
     make_change(edit all)
     before
   })
+
+  // The slot keeps a spare of a list from before there were books. All of that has been carried
+  // over, and a reader who is removed later shouldn't stay on the device.
+  if Storage.get(:local, spare_key) is some(text) and not text.contains(`"books":`) {
+    _ = Storage.set(:local, spare_key, none)
+  }
 
   // The save may have come upon a text that this tab hadn't heard of.
   @unread = find_unread()
@@ -214,8 +226,7 @@ fn ask_and_remove(successor: Waitlist, must_be_alone: Bool) -> Bool {
     }
   }
 
-  // The slot sets a list's text aside here if a save drops one of its fields, names and all.
-  _ = Storage.set(:local, "waitlist.replaced", none)
+  _ = Storage.set(:local, spare_key, none)
   open_book(@books[0].id)
   true
 }

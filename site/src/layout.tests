@@ -125,7 +125,10 @@ test "a name or a title of any length stays inside its part of the page" {
   tab.click("One more license")
   for width in [320, 784, 1280] {
     tab.resize(width, 800)
-    for part in ["html", ".answer", ".entries", "#timeline", ".standing", ".everyone"] {
+    for part in [
+      "html", ".answer", ".entries", "#timeline", ".standing", ".everyone", ".book-bar",
+      ".all-books",
+    ] {
       expect not tab.overflows_horizontally(css(part))
     }
   }

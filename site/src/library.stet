@@ -14,6 +14,8 @@ pub type Library {
   // These are in the order that they were added.
   pub readonly books: List<Book>,
   pub currency: Currency = :usd,
+  // This is none for no limit.
+  pub budget: Budget? = none,
   // Ids up to this one are never given out again, since a tab may still mean a book by them.
   pub readonly last_id: Int = 0,
 } where 1 <= @books.size <= max_books

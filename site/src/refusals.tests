@@ -5,7 +5,7 @@ with test_tabs
 
 const beside_the_results: List<Text> = [
   "Target in days", "Price of a copy", "Delivery takes",
-  "Price of a license", "Expires after", "No shorter than",
+  "Price of a license", "Expires after", "No shorter than", "Budget",
 ]
 
 // Each of these pairs an entry with the advice that it should get.
@@ -17,6 +17,12 @@ const bad_prices: List<(Text, Text)> = [
   ("100000.01", "less than or equal to 100000"),
 ]
 
+const bad_budgets: List<(Text, Text)> = [
+  ("12.345", "a budget has at most two decimal places"),
+  ("-1", "greater than or equal to 0"),
+  ("1000000.01", "less than or equal to 1000000"),
+]
+
 const bad_counts: List<(Text, Text)> = [
   ("7.5", "nearest valid values are 7 and 8"),
   ("7.0", "other numbers have none"),
@@ -24,6 +30,11 @@ const bad_counts: List<(Text, Text)> = [
   ("-1", "greater than or equal to"),
   ("10000", "less than or equal to"),
 ]
+
+fn bad_entries(field: Str) -> List<(Text, Text)> {
+  if field == "Budget" { return bad_budgets }
+  if field.starts_with("Price") { bad_prices } else { bad_counts }
+}
 
 fn expect_refusal(tab: BrowserTab, field: Str, entry: Str, advice: Str) {
   before = tab.value(field)
@@ -51,9 +62,7 @@ test "every field for a number says what to change, for each kind of bad entry" 
     // A new field has to be listed above.
     expect tab.count(css("{area} input[type=number]")) == fields.size
     for field in fields {
-      for (entry, advice) in if field.starts_with("Price") { bad_prices } else { bad_counts } {
-        expect_refusal(tab, field, entry, advice)
-      }
+      for (entry, advice) in bad_entries(field) { expect_refusal(tab, field, entry, advice) }
     }
   }
 }

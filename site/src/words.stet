@@ -2,6 +2,7 @@
 import locale
 import messages { DateStyle }
 import time { Date }
+import ./forecast { Plan }
 import ./library { Book }
 import ./waitlist { Currency, Price, Reader }
 
@@ -52,6 +53,18 @@ pub fn money(amount: Price, currency: Currency) -> Text {
     currency.name.upper_ascii(),
     decimals: if amount.units % 100 == 0 { 0 } else { 2 },
   )
+}
+
+// What a plan buys, as in "2 print copies and 1 license".
+pub fn purchases(plan: Plan) -> Text {
+  print_copies = plan.print_copies.with_noun("print copy", "print copies")
+  licenses = plan.licenses.with_noun("license", "licenses")
+  match (plan.print_copies, plan.licenses) {
+    (0, 0) => "Nothing"
+    (_, 0) => print_copies
+    (0, _) => licenses
+    else => "{print_copies} and {licenses}"
+  }
 }
 
 // Says where a change leaves a reader, as in "Apr 8, 2027, 60 days sooner".

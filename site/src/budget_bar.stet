@@ -1,0 +1,56 @@
+// The budget, and the totals of what it would buy.
+import icons { Icon }
+import widgets/toasts
+import ./desk
+import ./note { order_text }
+import ./purse
+import ./words
+
+pub view BudgetBar() {
+  <div class="budget">
+    <label>
+      "Budget"
+      <span class="input">
+        <input
+          type="number"
+          aria-label="Budget"
+          placeholder="No limit"
+          min="0"
+          max="1000000"
+          step="any"
+          value={desk.budget}
+          on.change={desk.set_budget(value)}
+        />
+        <span>{desk.currency.name.upper_ascii()}</span>
+      </span>
+    </label>
+    <div class="totals" role="status"><Totals/></div>
+  </div>
+}
+
+pub view CopyOrder() {
+  <button on.click={copy_order()}><Icon name={icons.clipboard_copy}/>"Copy the order"</button>
+}
+
+view Totals() {
+  order = purse.recommended
+
+  <dl>
+    <div><dt>"Total cost"</dt><dd>{words.money(order.cost, desk.currency)}</dd></div>
+    if desk.budget is some(limit) {
+      <div><dt>"Budget left"</dt><dd>{words.money(limit - order.cost, desk.currency)}</dd></div>
+    }
+    <div><dt>"Miss before"</dt><dd>{order.missing_before.with_commas()}</dd></div>
+    <div><dt>"Miss after"</dt><dd>{order.missing_after.with_commas()}</dd></div>
+  </dl>
+}
+
+action copy_order() {
+  skip if running
+
+  if await Clipboard.write(order_text(desk.books, purse.recommended, desk.currency)) {
+    toasts.show("The order is copied, ready to paste into a message.", kind: :success)
+  } else {
+    toasts.show("This browser wouldn't copy the order.", kind: :error)
+  }
+}

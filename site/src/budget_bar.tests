@@ -1,0 +1,146 @@
+// By its target's day, a new print copy serves two of Dune's readers and a license three. For Emma,
+// those are one and two.
+import test_tabs { BrowserTab, css, open_blank_tab, open_tab, wait }
+import ./steps { enter, is_stored, open_two_books, titles }
+
+with test_tabs
+
+// What each row says to buy, its cost, and how many would still miss.
+fn advice(tab: BrowserTab) -> List<Text> {
+  cells = tab.texts(css("#all-books :is(.buy span, td:nth-child(7), td:nth-child(8))"))
+  cells.chunks(3).map(row => row.join(" | "))
+}
+
+// The cost, any budget left, and how many miss before and after.
+fn totals(tab: BrowserTab) -> List<Text> { tab.texts(css(".totals dd")) }
+
+test "with no budget, everyone is brought within their target as cheaply as can be" {
+  tab = open_two_books()
+  expect tab.value("Budget") == "" and totals(tab) == ["$231", "11", "0"]
+  expect tab.texts(css(".totals dt")) == ["Total cost", "Miss before", "Miss after"]
+  expect advice(tab) == ["2 print copies and 1 license | $111 | 0", "2 licenses | $120 | 0"]
+  tab.click(css(".segmented button", text: "Early"))
+  expect advice(tab)[0] == "3 print copies | $84 | 0" and totals(tab)[0] == "$204"
+  tab.click(css(".segmented button", text: "Late"))
+  expect advice(tab)[0] == "4 print copies | $112 | 0" and totals(tab)[0] == "$232"
+}
+
+test "each budget goes where it helps the most readers" {
+  tab = open_two_books()
+  (nothing, all_of_dune) = ("Nothing | $0 | 4", "2 print copies and 1 license | $111 | 0")
+  cases: List<(Text, Text, Text, Text)> = [
+    ("0", "Nothing | $0 | 7", nothing, "$0 $0 11 11"),
+    ("27.99", "Nothing | $0 | 7", nothing, "$0 $27.99 11 11"),
+    ("54.99", "1 print copy | $28 | 5", nothing, "$28 $26.99 11 9"),
+    ("55", "1 license | $55 | 4", nothing, "$55 $0 11 8"),
+    ("83", "1 print copy and 1 license | $83 | 2", nothing, "$83 $0 11 6"),
+    ("150", all_of_dune, "1 print copy | $30 | 3", "$141 $9 11 3"),
+    ("200", all_of_dune, "1 license | $60 | 2", "$171 $29 11 2"),
+    ("1000000", all_of_dune, "2 licenses | $120 | 0", "$231 $999,769 11 0"),
+  ]
+
+  for (budget, dune, emma, sums) in cases {
+    enter(tab, "Budget", budget)
+    expect advice(tab) == [dune, emma] and totals(tab).join(" ") == sums
+  }
+
+  enter(tab, "Budget", "0")
+  enter(tab, "Price of a copy", "0")
+  expect advice(tab) == ["Nothing | $0 | 7", "4 print copies | $0 | 0"]
+  expect totals(tab) == ["$0", "$0", "11", "7"]
+}
+
+test "the budget is saved, can be undone or made blank, and outlasts an entry that's refused" {
+  tab = open_two_books()
+  enter(tab, "Budget", "200")
+  tab.reload()
+  for entry in ["12.345", "-1"] {
+    enter(tab, "Budget", entry)
+    tab.click("Book")
+    expect tab.value("Budget") == "200.00" and totals(tab) == ["$171", "$29", "11", "2"]
+  }
+
+  enter(tab, "Budget", "")
+  expect totals(tab) == ["$231", "11", "0"]
+  tab.click("Undo")
+  expect tab.value("Budget") == "200.00" and tab.value("Book") == "Emma"
+}
+
+// A browser reports the text of such a field as blank.
+test "a budget that isn't a number doesn't lift the limit" {
+  tab = open_tab("/")
+  enter(tab, "Budget", "50")
+  for key in ["e", each("enter", "tab")] { tab.press(key) }
+  tab.click("Book")
+  expect totals(tab) == ["$28", "$22", "7", "5"]
+}
+
+test "a row's purchases can be shown on the chart, and the order can be copied" {
+  tab = open_two_books()
+  enter(tab, "Budget", "150")
+  table = tab.texts(css("#all-books :is(td, dd)"))
+  tab.press_in("Show on the chart: Dune", "enter")
+  expect tab.value("Book") == "Dune" and tab.is_focused("Chart of loans")
+  expect tab.texts(css(".stepper span")) == ["+2 print", "+1 license", "21-day loans"]
+  expect tab.texts(css(".what-if .result")) == ["Nadia: Apr 12, 2027, 56 days sooner, for $111."]
+  expect tab.texts(css("#all-books :is(td, dd)")) == table and tab.is_visible("Copies (4)")
+  tab.click("Copy the order")
+  expect tab.copied()
+    == "Dune: 2 print copies and 1 license, $111\nEmma: 1 print copy, $30\nTotal: $141"
+  tab.type("Open book", "Emma")
+  expect tab.texts(css(".stepper span")) == ["+0 print", "+0 licenses", "21-day loans"]
+  expect tab.texts(css(".stamp .wait")) == ["in 110 days", "in 130 days", "in 150 days"]
+  enter(tab, "Budget", "55")
+  tab.click("Copy the order")
+  expect tab.copied() == "Dune: 1 license, $55\nTotal: $55"
+  expect tab.count("Show on the chart: Emma") == 0
+}
+
+test "a book with no copies gets licenses, until its target has passed" {
+  tab = open_two_books()
+  tab.click("Add a book")
+  enter(tab, "Book", "Ulysses")
+  enter(tab, "Readers waiting", "3")
+  enter(tab, "Target in days", "5")
+  expect advice(tab)[2] == "3 licenses | $180 | 0" and totals(tab) == ["$411", "14", "0"]
+  enter(tab, "Target date", "2027-02-28")
+  expect advice(tab)[2] == "Nothing: the target has passed | $0 | 3"
+  expect totals(tab) == ["$231", "14", "3"]
+  enter(tab, "Target date", "2027-03-01")
+  expect advice(tab)[2] == "3 licenses | $180 | 0"
+  wait(24h)
+  expect advice(tab)[2] == "Nothing: the target has passed | $0 | 3"
+}
+
+test "a budget doesn't touch the example, and outlasts it" {
+  tab = open_tab("/")
+  enter(tab, "Budget", "50")
+  tab.click("Add a book")
+  expect titles(tab) == ["Untitled (book 1)"] and totals(tab) == ["$0", "$50", "0", "0"]
+}
+
+test "a list that was saved before there were books opens as one, and lends its currency" {
+  names =
+    "Amara Ben Chloe Dev Elena Farid Grace Hugo Ines Jonas Kofi Lena Mateo Nadia".split(' ').list()
+  readers = List.filled_by(names.size, id => "\{\"id\":{id},\"name\":\"{names[id]}\"}").join(",")
+  text = `{"title":"The Left Hand of Darkness","readers":[`
+    + readers
+    + `],"holdings":[`
+    + `{"id":0,"format":"print","due":"2027-03-03"},{"id":1,"format":"print","due":"2027-03-10"},`
+    + `{"id":2,"format":"print","due":"2027-03-18"},`
+    + `{"id":3,"format":{"electronic":2},"due":"2027-03-08"}],"offers":{"currency":"eur"}}`
+  tab = open_blank_tab()
+  tab.store(:local, "waitlist", text)
+  tab.visit("/")
+  expect titles(tab) == ["The Left Hand of Darkness"]
+  expect tab.count(css(".unread .alert, .toast, #notices > *")) == 0
+  expect tab.texts(css(".stamp .wait")) == ["in 82 days", "in 98 days", "in 114 days"]
+  expect tab.value("Budget") == "" and totals(tab)[0] == "€111"
+  tab.click("Add a book")
+  tab.type("Prices are in", "GBP")
+  tab.type("Open book", "The Left Hand of Darkness")
+  expect tab.texts(css(".option .price")) == ["£112 Cheaper to buy", "£165"]
+  expect totals(tab)[0] == "£111"
+  tab.click("Remove Ben")
+  expect is_stored(tab, "Nadia") and not is_stored(tab, "Ben")
+}
