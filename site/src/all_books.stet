@@ -86,7 +86,7 @@ pub view AllBooks() {
 }
 
 view Advice(row: Row, field: Str) {
-  line = purse.recommended.lines.get(row.at) else return
+  line = purse.recommended?.lines.get(row.at) else return
 
   match field {
     "cost" => "{words.money(line.cost, desk.currency)}"

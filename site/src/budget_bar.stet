@@ -3,6 +3,7 @@ import icons { Icon }
 import widgets/toasts
 import ./desk
 import ./note { order_text }
+import ./order { Order }
 import ./purse
 import ./words
 
@@ -24,7 +25,13 @@ pub view BudgetBar() {
         <span>{desk.currency.name.upper_ascii()}</span>
       </span>
     </label>
-    <div class="totals" role="status"><Totals/></div>
+    <div class="totals" role="status">
+      if purse.recommended is some(order) {
+        <Totals order={order}/>
+      } else {
+        <span class="muted">"Working out what to buy…"</span>
+      }
+    </div>
   </div>
 }
 
@@ -32,9 +39,7 @@ pub view CopyOrder() {
   <button on.click={copy_order()}><Icon name={icons.clipboard_copy}/>"Copy the order"</button>
 }
 
-view Totals() {
-  order = purse.recommended
-
+view Totals(order: Order) {
   <dl>
     <div><dt>"Total cost"</dt><dd>{words.money(order.cost, desk.currency)}</dd></div>
     if desk.budget is some(limit) {
@@ -48,7 +53,9 @@ view Totals() {
 action copy_order() {
   skip if running
 
-  if await Clipboard.write(order_text(desk.books, purse.recommended, desk.currency)) {
+  await until purse.recommended is not none
+  order = purse.recommended else panic("that was just waited for")
+  if await Clipboard.write(order_text(desk.books, order, desk.currency)) {
     toasts.show("The order is copied, ready to paste into a message.", kind: :success)
   } else {
     toasts.show("This browser wouldn't copy the order.", kind: :error)

@@ -1,7 +1,11 @@
 // By its target's day, a new print copy serves two of Dune's readers and a license three. For Emma,
 // those are one and two.
-import test_tabs { BrowserTab, css, open_blank_tab, open_tab, wait }
+import json
+import test_tabs { BrowserTab, becomes_true, css, open_blank_tab, open_tab, wait }
+import ./library { Library }
+import ./samples { queue_of }
 import ./steps { enter, is_stored, open_two_books, titles }
+import ./waitlist { Waitlist }
 
 with test_tabs
 
@@ -143,4 +147,32 @@ test "a list that was saved before there were books opens as one, and lends its 
   expect totals(tab)[0] == "£111"
   tab.click("Remove Ben")
   expect is_stored(tab, "Nadia") and not is_stored(tab, "Ben")
+}
+
+// With no copies and the usual terms, $28 brings two readers within the target, and $55 three.
+test "the longest lists are shared in the background, and an outdated answer is never shown" {
+  set_time_limit(120s)
+  longest = Waitlist(readers: queue_of(500))
+  var library = Library(longest)
+  for id in 1..30 {
+    library.add_book(longest)
+    library.change_book(id, list => list.resize_queue(500))
+  }
+
+  tab = open_blank_tab()
+  tab.store(:local, "waitlist", json.encode(library))
+  tab.visit("/")
+  expect becomes_true(2s, () => totals(tab) == ["$210,000", "15,000", "0"])
+  expect advice(tab) == List.filled(30, Text("250 print copies | $7,000 | 0"))
+
+  // A name makes no difference to what's needed.
+  enter(tab, "Name of the 2nd reader", "Pia")
+  expect totals(tab) == ["$210,000", "15,000", "0"]
+
+  enter(tab, "Budget", "100000")
+  enter(tab, "Budget", "7055")
+  expect tab.is_visible("Working out what to buy…") and tab.count(css("#all-books .buy")) == 0
+  tab.click("Copy the order")
+  expect becomes_true(2s, () => totals(tab) == ["$7,055", "$0", "15,000", "14,497"])
+  expect (tab.copied() else "").ends_with("Total: $7,055")
 }
