@@ -45,7 +45,8 @@
   border-inline: 1px solid color-mix(in srgb, var(--stamp-red) 35%, transparent);
 }
 
-.deadline { position: absolute; inset-block: 0; z-index: 2; border-left: 1.5px dashed var(--stamp-blue); pointer-events: none }
+/* This is drawn before the bars, so it shows between them and never crosses their words. */
+.deadline { position: absolute; inset-block: 0; border-left: 2px solid var(--stamp-blue) }
 .deadline span { position: absolute; bottom: 0; padding-inline: 0.3rem; font-size: 0.75rem; font-weight: 600; color: var(--stamp-blue) }
 .deadline.flipped span { right: 0 }
 
@@ -93,11 +94,12 @@
 
 .expired {
   position: absolute;
-  inset-block: 0;
+  inset-block: 12px;
   display: flex;
   gap: 0.25rem;
   align-items: center;
-  padding-left: 0.7rem;
+  padding-inline: 0.7rem 0.3rem;
+  background: var(--panel);
   color: var(--muted-foreground);
 }
 

@@ -174,3 +174,21 @@ test "the chosen bar is in sight after any two changes" {
     }
   }
 }
+
+// Pointing at a spot fails if something else is drawn over it.
+test "the target's line passes behind the words on the chart" {
+  (days, part) = each(
+    ("42", css(".bar", text: "6 Farid")),
+    ("42", css(".bar", text: "5 Elena")),
+    ("10", css(":nth-child(3 of .track) .busy")),
+    ("58", css(".expired")),
+  )
+  tab = open_tab("/")
+  tab.resize(1366, 900)
+  tab.type("Target in days", days)
+  tab.press("enter")
+  wait(1s)
+  (line, box) = (tab.bounding_box(css(".deadline")), tab.bounding_box(part))
+  expect box.x < line.x < box.x + box.width
+  tab.point_at(part, line.x + 1.0 - box.x, box.height / 2.0)
+}
