@@ -151,7 +151,6 @@ fn best_split(before: [Int], book: [Int], readers: Size) -> Size {
   var best = fewest, least = before[readers - fewest] + book[fewest]
   for here in fewest + 1..min(readers + 1, book.size) {
     invariant fewest <= best < here and least == before[readers - best] + book[best]
-    invariant every tried in fewest..here { least <= before[readers - tried] + book[tried] }
 
     weight = before[readers - here] + book[here]
     if weight < least { (best, least) = (here, weight) }

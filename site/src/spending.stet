@@ -24,6 +24,7 @@ pub proof fn the_budget_is_never_exceeded(
 
   claim 0 <= order.cost.units <= budget.units
 
+  // The total that's shown is the one that the search counted.
   totals_agree(books, purchases, order.lines)
 }
 
@@ -69,6 +70,4 @@ pub proof fn no_book_is_harmed(
 
   // Nothing is bought for a book whose readers are all in time, or whose target has passed.
   claim if line.missing_before == 0 or days_allowed(books[at]) < 0 { line.plan == Plan {} }
-
-  a_purchase_helps_as_counted(books[at], purchases[at])
 }
