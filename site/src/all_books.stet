@@ -67,7 +67,7 @@ pub view AllBooks() {
       "These purchases bring the most readers within their books' targets, for the least money."
     </p>
     <BudgetBar/>
-    <data_table.Table table={@table} label="All books" class="in-pane">
+    <data_table.Table table={@table} label="All books">
       view cell(row, field) {
         match field {
           "title" => <button

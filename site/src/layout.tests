@@ -133,3 +133,19 @@ test "a name or a title of any length stays inside its part of the page" {
     }
   }
 }
+
+test "every column of the table of books is in sight, with long titles and large sums" {
+  set_time_limit(120s)
+  var list = list_of(500, 0)
+  list.title = "W".repeat(60)
+  list.offers.print_price = 99_999.99
+  list.offers.license_price = 99_999.99
+  tab = open_list(list)
+  for width in [320, 660, 960, 1280] {
+    tab.resize(width, 800)
+    panel = tab.bounding_box(css(".all-books"))
+    cells = tab.bounding_boxes(css(".all-books :is(td, dd)"))
+    expect cells.size == 8 + 3 and cells.all(cell => cell.x + cell.width <= panel.x + panel.width)
+    expect not tab.overflows_horizontally(css(".buy"))
+  }
+}
