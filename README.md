@@ -19,7 +19,7 @@ The page opens on an example. Change that, or press **Add a book**.
 
 ### Books
 
-The page keeps up to 30 books. Each has its own title, queue, copies, terms, prices and target, and they share the currency. A list that was saved before there were books opens as the first one.
+The page keeps up to 30 books. Each has its own title, queue, copies, terms, prices and target, and they share the currency. A list that was saved before there were books opens as the first one. An earlier version of the page can't read the books, and treats them as a list that can't be read.
 
 - **Add a book** opens an empty one, with the open book's terms, prices and target. It replaces an untouched example.
 - The menu at the top switches books. That keeps the outlook, chooses the last in line and drops the what-if. A title that's blank or repeated is shown with its place, as in "Dune (book 3)".
@@ -37,6 +37,8 @@ The budget is from 0 to 1,000,000, to the cent, and blank means no limit. The pa
 
 A row's **Show on the chart** opens that book, with its purchases as the what-if. **Copy the order** copies a line for each book with purchases, and the total. It names no reader.
 
+If over 2,000 readers miss their targets, the recommendation is worked out in the background, and the table leaves it out until it's ready. With 30 books of 500 readers that took about 0.2 seconds on a desktop computer, and an edit took about 0.07.
+
 ### A list that can't be read
 
 If a saved list can't be read, the page opens on the example, with a notice that offers to download the text exactly as it was, or to discard it. The notice and the text stay until then, through edits, reloads and removed books. If it happens again meanwhile, each text has its own notice.
@@ -45,10 +47,11 @@ If a saved list can't be read, the page opens on the example, with a notice that
 
 The brief leaves these open, and this is what was decided.
 
-- **The example is untouched only while it's just as this tab showed it.** So the page asks before removing one whose terms or currency have changed, or one that **Show an example** saved before a reload, and **Add a book** keeps it. The budget is no part of the example.
+- **The example is untouched only while it's just as this tab showed it,** and is the only book. So the page asks before removing one whose terms or currency have changed, or one that **Show an example** saved before a reload, and **Add a book** keeps it. The budget is no part of the example.
 - **The empty book that's left when the only one is removed is another book,** and so is an example that replaces a blank one. So typed names don't carry over to it, and other tabs are told that theirs has gone.
+- **The question before a removal says "Remove",** where it used to say "Clear", to match its button.
 - **Early and late are bounds, and not odds.** Typical has every print loan come back with the typical lateness. Early and late move every loan by the "give or take", so over a long queue they spread wider than real returns are likely to.
-- **A turn on the target's own day meets it.** The target is for the chosen reader, on the outlook that the chart shows. Choose the last in line to cover everyone.
+- **A turn on the target's own day meets it.** The cards apply the target to the chosen reader, and the table of books applies it to everyone, on the outlook that the chart shows.
 - **Every reader takes either format,** whichever is free first.
 
 ## How it estimates
@@ -89,39 +92,61 @@ These are proved for every list, date, outlook and what-if.
 - Each bar has the real wait at its amount, and none is longer than the one to its left. The first is for no change, and the amount that's needed has the first bar that meets the target.
 - Costs are exact to the cent. "Cheaper to buy" goes to the lower total, and only if both kinds can meet the target. No number of the other kind would meet it as cheaply, though a mix of the two might.
 
-**The list,** in [waitlist.stet](site/src/waitlist.stet), which is the only file that can edit the queue or the copies:
+**The table of books,** in [standing.stet](site/src/standing.stet) and [order.stet](site/src/order.stet):
 
-- No two readers share an id, and nor do two copies.
+- The readers who are counted as missing the target are just those whose own dates are after it or never come, with the purchases and without. The longest wait is the last reader's.
+- Each book's cost is exact to the cent, and the totals are the sums of the rows.
+
+**The recommendation,** in [spending.stet](site/src/spending.stet) and [sharing.stet](site/src/sharing.stet):
+
+- **It never costs more than the budget.**
+- **No purchases within the budget would bring more readers within their targets,** or as many for less, or as many for the same money with fewer items. That covers every mix of up to 501 print copies and 501 licenses for each book, which is more than one for each reader.
+- It never shortens loans, and buys nothing for a book whose target has passed or whose readers are all in time.
+
+**The books,** in [library.stet](site/src/library.stet), which is the only file that can change them:
+
+- **Editing, adding or removing a book changes no other,** nor the currency or the budget, and the books stay in order.
+- An added book is empty, has the terms, the prices and the target of the list that it's modeled on, and is refused just when there are 30. Removing the only book leaves a new one, with the same terms, prices and target.
+- No two books share an id, and a new book gets one that none has had.
+- Going back to another version restores every book, the currency and the budget as they were.
+
+**A book's list,** in [waitlist.stet](site/src/waitlist.stet), which is the only file that can edit the queue or the copies:
+
+- No two of its readers share an id, and nor do two copies.
 - Adding readers puts them at the back, and shrinking the queue takes them from there. Renaming, removing or moving a reader affects that one alone, and leaves the others in order.
 - Removing a copy, or setting its due date or its loans left, changes no other.
-- None of those edits changes anything else, and a new list keeps the terms, the prices and the target.
+- None of those edits changes anything else.
 - No new reader or copy gets an id that has been retired, and retiring a list's ids covers them all. That each save retires them is only tested.
 
 ### Where the proofs stop
 
-- They stop at the values that the views are given. No claim says that a view asks about the right reader, plan and outlook, or shows the answer in the right place, or that a button makes the right edit.
-- They cover calculations that finish. Working out the dates is proved to finish without a panic, given enough memory. The chart's layout and the cards' numbers are proved to finish. That those don't panic is only tested, and so is that the edits and the thinning of a card's bars finish without one.
+- They stop at the values that the views are given. No claim says that a view asks about the right book, reader, plan, budget and outlook, or shows the answer in the right place, or that a button makes the right edit.
+- They cover calculations that finish. Working out the dates is proved to finish without a panic, given enough memory. The chart's layout, the cards' numbers and the sharing of the budget are proved to finish. That those don't panic is only tested, and so is that the edits, the table's counts and the thinning of a card's bars finish without one.
 - They take Stet's count of the days between two dates on trust.
 
 ## What's checked, and not proved
 
-- A saved list is checked each time that it's read. One with a number out of range, over 500 readers or a repeated id counts as one that can't be read.
+- A saved list is checked each time that it's read. If any book has a number out of range, over 500 readers or a repeated id, or there are over 30 books, the whole text counts as one that can't be read.
 - A comparison checks that its reader is in the queue, or joining it.
-- The compiler refuses code that makes a request, loads an address or links to one ([package.stet](package.stet)), which keeps the list on the device.
+- The compiler refuses code that makes a request, loads an address or links to one ([package.stet](package.stet)), which keeps the lists on the device.
 
 ## What's only tested
 
 - **That returns within the "give or take" put every turn between its early and late dates.** A desk is simulated a day at a time, with overdue and shelved copies, and with what-ifs. It counts each return from its real due date. A license comes back within the same range, but never late. Random mixes of early and late returns have to land between those dates, and each outlook has to match the desk loan for loan. For that match alone, a copy whose late day has come is given the due date that the outlook assumes.
-- **All that the page shows:** the dates, prices, chart, bars, table and note. Page tests read those back, and compare them with answers that were worked out by hand. That includes the chart's scale and ticks, and the wording of dates and money.
+- **All that the page shows:** the dates, prices, chart, bars, tables, totals, note and order. Page tests read those back, and compare them with answers that were worked out by hand. That includes the chart's scale and ticks, and the wording of dates and money.
 - That the page's controls make the right edits, and that the chosen reader stays chosen. Random edits to the queue are compared with a plain list.
-- Saving and reading back, a change of date overnight, and the fit on a phone, with names of any length.
-- That no id is given out twice, through random steps in two tabs. And that Undo and Redo never erase another tab's change, even one that this tab hasn't heard of. A browser has no lock on its storage, so of two saves within a few milliseconds, one can still be lost.
-- That neither **Start a new list** nor **Show an example** replaces saved readers or copies without a yes to a question about that very list, and that a cleared list's names leave the browser's storage.
+- That each tab stays on its book, and that Undo and Redo open the right one. Random steps in two tabs are compared with a plain list of books.
+- That no field's unfinished entry lands in another book when its own is removed, even if the tab hasn't heard of that.
+- That a recommendation for an earlier budget isn't shown while the next is being worked out. Its speed was measured by hand.
+- Saving and reading back, a list from before there were books, a change of date overnight, and the fit on a phone, with names of any length.
+- That no book gives out an id twice, through random steps in two tabs. And that Undo and Redo never erase another tab's change, even one that this tab hasn't heard of. A browser has no lock on its storage, so of two saves within a few milliseconds, one can still be lost.
+- That neither **Remove this book** nor **Show an example** replaces saved readers or copies without a yes to a question about that very list, that **Add a book** replaces only an untouched example, and that a removed book's names leave the browser's storage.
 - That each text that can't be read is announced and kept until it's discarded, through random steps in two tabs, and that discarding one takes no good list with it.
 - That only a finished date or count is saved, whatever keys led to it, and that typed names stay in their field until they've joined the queue.
 - That the keyboard can reach all that the chart's tooltips say, and that the chosen bar stays in sight.
 - That the Queue, Copies and Loans tabs, and the controls under them, keep their height and can be scrolled to, with long lists and in windows down to 200 pixels high.
 - That the amounts under a card's bars are at least 6 pixels apart, and the waits above them don't overlap.
+- That the target's line passes behind the chart's words. The focus rings in the queue were only checked by eye.
 - What each field says of a number that it refuses, and that a refused date brings just one notice.
 
 ## The code
@@ -130,11 +155,12 @@ It's in site/src, with each file's tests and styles beside it. [site/catalogs/en
 
 | | |
 |-|-|
-| Rules | `waitlist` is what's entered, `forecast` turns that into days, `schedule` lends the copies, `options` compares the changes, `chart` lays out the drawing, and `ladder` chooses a card's bars. `promises`, `timetable` and `advice` state the rules, and never run. The lemmas are in proofs/ |
-| State | `desk` |
-| Views | `app`, `unread_notice`, `answer`, `entries` and its three editors, `date_field`, `timeline`, `what_if`, `comparison`, `option_card` and `everyone` |
+| Rules | `library` holds the books, `waitlist` is what's entered for one, `forecast` turns that into days, `schedule` lends the copies, `options` compares the changes, `chart` lays out the drawing, `ladder` chooses a card's bars, `standing` counts who misses a target, `sharing` shares the budget, and `order` adds up the result. `promises`, `timetable`, `advice` and `spending` state the rules, and never run. The lemmas are in proofs/ |
+| State | `desk`, and `purse` for the recommendation |
+| Views | `app`, `unread_notice`, `book_bar`, `answer`, `entries` and its three editors, `date_field`, `timeline`, `what_if`, `comparison`, `option_card`, `everyone`, `all_books` and `budget_bar` |
 
 It uses Stet's look, icons, dialog, tabs, toasts, tooltips, sortable, data_table and undo. It leaves these:
 
+- **menus** and **combobox** suit options with markup, or too many to scan. There are at most 30 titles, which suit the browser's own select, on a phone too.
 - **zoomable** scales a whole picture. The chart scrolls instead, so that its dates and the copies' names stay in sight.
 - **data_table's grid** edits cells as a spreadsheet does. A copy has only a date and a count, which suit plain fields and the browser's date picker.
