@@ -17,6 +17,13 @@ The page opens on an example. Change that, or press **Add a book**.
 2. Choose a reader by the slider, the chart or the table. The card gives their early, typical and late dates, and copies a note to send them. The slider's last stop is someone who joins today. A line under the chart says which copy they get. While the chosen reader is out of the queue, the page goes back to the last in line.
 3. Set a target, in days or as a date. Three cards say how many print copies or licenses would meet it, or how short the loans would have to be. Their bars show the wait at a few amounts, and at fewer when the numbers are long, but always for no change and for the amount that's needed. **What if** tries any mix of those on the chart, without changing the list.
 
+### Returns and loans
+
+Each copy in the Copies list has two buttons. A press is saved, is one step for Undo and Redo, and changes no other copy or book. The outlook, the what-if and the chosen reader stay, and the focus stays in that copy's row.
+
+- **Returned** blanks the due date, and leaves the queue and a license's loans left as they are. It's disabled while the date is blank.
+- **Lend** gives the copy to the first in line, who leaves the queue, and a notice says so. Their name isn't kept. The copy is due today plus the book's loan length, whatever the pickup time, the lateness or the what-if, and a license has one loan fewer. It's disabled while nobody is waiting, while the copy is out, and for a license with no loans left.
+
 ### Books
 
 The page keeps up to 30 books. Each has its own title, queue, copies, terms, prices and target, and they share the currency. A list that was saved before there were books opens as the first one. An earlier version of the page can't read the books, and treats them as a list that can't be read.
@@ -47,6 +54,8 @@ If a saved list can't be read, the page opens on the example, with a notice that
 
 The brief leaves these open, and this is what was decided.
 
+- **Lend is disabled for a copy that's out, and for a license with no loans left.** The ticket only disables it while nobody is waiting, but the brief says that no copy is lent to two people at once, and that no license exceeds its loans. So a print copy needs **Returned** first, however overdue it is. A license returns itself, so it can be lent from its due date on, as the estimates assume.
+- **After a press, the focus is on the pair of buttons,** since the one that was pressed is now disabled. Tab goes on to the other. If that one took the focus, a held or repeated Enter would return and lend the copy down the whole queue.
 - **The example is untouched only while it's just as this tab showed it,** and is the only book. So the page asks before removing one whose terms or currency have changed, or one that **Show an example** saved before a reload, and **Add a book** keeps it. The budget is no part of the example.
 - **The empty book that's left when the only one is removed is another book,** and so is an example that replaces a blank one. So typed names don't carry over to it, and other tabs are told that theirs has gone.
 - **The question before a removal says "Remove",** where it used to say "Clear", to match its button.
