@@ -10,4 +10,6 @@ header { display: flex; gap: 0.4rem; align-items: center; color: var(--print) }
 .fields :global(label) { gap: 0.15rem; font-size: 0.8rem }
 .fields :global(input) { width: 100% }
 
+.circulation { display: flex; gap: 0.5rem; width: fit-content; margin-top: 0.5rem; border-radius: var(--radius) }
+
 .adders { display: grid; grid-template-columns: 1fr 1fr; gap: 0.5rem }

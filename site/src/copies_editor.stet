@@ -75,7 +75,28 @@ view CopyRow(holding: Holding, name: Str) {
         </label>
       }
     </div>
+    <Circulation holding={holding} name={name}/>
   </li>
+}
+
+// A press disables its button, so the group takes the focus.
+view Circulation(holding: Holding, name: Str) {
+  fn take_back() {
+    id = holding.id
+    desk.change(list => list.set_due_date(id, none))
+    Window.focus("copy-{id}")
+  }
+
+  <div id="copy-{holding.id}" class="circulation" role="group" aria-label={name} tabindex="-1">
+    <button
+      class="small"
+      aria-label="Returned {name}"
+      disabled={holding.due is none}
+      on.click={take_back()}
+    >
+      "Returned"
+    </button>
+  </div>
 }
 
 fn state_of(holding: Holding) -> Text {

@@ -50,7 +50,7 @@ fn take_step(tab: BrowserTab, step: Step) {
     }
     :remove_last_reader => if readers > 0 { tab.click(css(".queue li:last-child .reader button")) }
     :add_copy => tab.click("Add a license")
-    :remove_last_copy => if copies > 0 { tab.click(css(".copies li:last-child button")) }
+    :remove_last_copy => if copies > 0 { tab.click(css(".copies li:last-child header button")) }
     :add_book => tab.click("Add a book")
     :remove_book => {
       tab.click(
