@@ -281,6 +281,64 @@ pub fn Waitlist.set_loans_left(edit self, id: Int, loans_left: LoanCount) {
   }
 }
 
+// Whether this copy can go to a reader today. A license returns itself on its due date, but a print
+// copy is out until it has been returned.
+pub fn Holding.is_free(self, today: Date) -> Bool {
+  claim result == match @format {
+    :print => @due is none
+    :electronic(left) => left > 0 and not (@due is some(due) and today < due)
+  }
+
+  :electronic(left) = @format else return @due is none
+  left > 0 and (@due else today) <= today
+}
+
+// Gives this copy to the first in line. If it can't be lent, nothing changes.
+pub fn Waitlist.lend(edit self, id: Int, today: Date) -> ignorable Bool {
+  spec due_date = today.plus_days(old @terms.loan_days)
+  claim result
+    == (old @readers.size > 0
+      and (old @holdings).any(holding => holding.id == id and holding.is_free(today))
+      and due_date is not none)
+  claim result or self == old self
+
+  // Just the first reader leaves, and the others keep their order.
+  claim if result { @readers == (old @readers)[1..] }
+
+  // That copy is due after the book's own loan length, and a license has one loan fewer.
+  claim every at, was in old @holdings {
+    if result and was.id == id {
+      @holdings[at].id == id and @holdings[at].due == due_date and match was.format {
+        :print => @holdings[at].format is :print
+        :electronic(before) => @holdings[at].format is :electronic(left) and left == before - 1
+      }
+    } else {
+      @holdings[at] == was
+    }
+  }
+
+  claim self == Waitlist { ..old self, readers: @readers, holdings: @holdings }
+    and @holdings.size == old @holdings.size
+
+  // Nobody loses their place for a copy that someone else has, or a license that's used up.
+  claim every was in old @holdings {
+    if was.id == id and @readers != old @readers {
+      was.format is not :electronic(0)
+        and if was.due is some(due) { was.format is not :print and due <= today }
+    }
+  }
+
+  claim never panics
+
+  at = @holdings.find_where(holding => holding.id == id) else return false
+  if @readers.is_empty() or not @holdings[at].is_free(today) { return false }
+  due = today.plus_days(@terms.loan_days) else return false
+  _ = @readers.remove(0)
+  @holdings[at].due = due
+  if @holdings[at].format is :electronic(left) { @holdings[at].format = :electronic(left - 1) }
+  true
+}
+
 // What the page saved while it kept just one book, whose offers also had the currency.
 pub type LoneList {
   title: Text = "",

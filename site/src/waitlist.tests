@@ -1,4 +1,5 @@
 import extra/sortable/moves { Place }
+import ./samples { in_days, license, print_copy, queue_of, today }
 
 // With so few ids, edits often name the same reader or copy, or one that has gone.
 type Id = Int where 0 <= it <= 4
@@ -13,6 +14,7 @@ type Edit =
   | remove_holding(Id)
   | set_due_date(Id, Date?)
   | set_loans_left(Id, LoanCount)
+  | lend(Id, Date)
 
 type Edits = List<Edit> where it.size <= 12
 
@@ -34,6 +36,7 @@ test "any edits leave a list that reads back as it was saved" (edits: Edits) {
       :remove_holding(id) => list.remove_holding(id)
       :set_due_date(id, due) => list.set_due_date(id, due)
       :set_loans_left(id, left) => list.set_loans_left(id, left)
+      :lend(id, day) => list.lend(id, day)
     }
   }
 
@@ -54,4 +57,37 @@ test "the queue takes its 500th reader, but no more" {
   list.resize_queue(499)
   expect not list.add_readers(["Pia", "Quinn"]) and list.readers.size == 499
   expect list.add_readers(["Pia"]) and list.readers[499].name == "Pia"
+}
+
+test "a copy that's in is lent once, and so is a license from its due date on" {
+  (holding, format) = each(
+    (Holding { id: 0, format: :print }, Format.print),
+    (Holding { id: 0, format: :electronic(2) }, Format.electronic(1)),
+    (license(0, 2), Format.electronic(1)),
+    (license(-30, 1), Format.electronic(0)),
+  )
+  var list = Waitlist(readers: queue_of(3), holdings: [holding])
+  expect list.lend(0, today) and not list.lend(0, today)
+  expect list.readers.map(reader => reader.id) == [1, 2]
+  expect list.holdings == [Holding { id: 0, format, due: in_days(21) }]
+}
+
+test "a copy that's out isn't lent, and nor is a license with no loans left" {
+  holding = each(
+    print_copy(1),
+    print_copy(0),
+    print_copy(-30),
+    license(1, 2),
+    license(-1, 0),
+    Holding { id: 0, format: :electronic(0) },
+  )
+  before = Waitlist(readers: queue_of(3), holdings: [holding])
+  var list = copy before
+  expect not list.lend(0, today) and list == before
+}
+
+test "a loan that would end after the calendar does is refused" {
+  var list = Waitlist(readers: queue_of(1), holdings: [Holding { id: 0, format: :print }])
+  expect not list.lend(0, Date.of(9999, 12, 31) else panic("that's a real date"))
+  expect list.readers.size == 1
 }
