@@ -1,14 +1,15 @@
 // Edits the copies that the library owns, and when each is due back.
 import icons { Icon }
+import widgets/toasts
 import ./chart { copy_names }
 import ./date_field { DateField }
 import ./desk
 import ./forecast { days_until }
-import ./waitlist { Holding }
+import ./waitlist { Holding, Waitlist }
 import ./words
 
 pub view CopiesEditor() {
-  live names = copy_names(desk.list.holdings.map(holding => holding.format))
+  live names = names_of_copies(desk.list)
 
   <div class="stack">
     if desk.list.holdings.is_empty() {
@@ -35,9 +36,14 @@ pub view CopiesEditor() {
     </div>
     <small class="muted">
       "Leave the date blank for a copy that's in. "
+      "Lend gives a copy to the first in line, once it's back. "
       "A license is an electronic copy, and its loans left don't include the one it's on now."
     </small>
   </div>
+}
+
+fn names_of_copies(list: Waitlist) -> List<Text> {
+  copy_names(list.holdings.map(holding => holding.format))
 }
 
 view CopyRow(holding: Holding, name: Str) {
@@ -87,6 +93,16 @@ view Circulation(holding: Holding, name: Str) {
     Window.focus("copy-{id}")
   }
 
+  fn lend() {
+    if desk.lend(holding.id) is some(before) {
+      toasts.show(describe_loan(before, holding.id), kind: :success)
+    } else {
+      toasts.show("{name} wasn't lent. Another tab may have changed the list.", kind: :warning)
+    }
+
+    Window.focus("copy-{holding.id}")
+  }
+
   <div id="copy-{holding.id}" class="circulation" role="group" aria-label={name} tabindex="-1">
     <button
       class="small"
@@ -96,7 +112,22 @@ view Circulation(holding: Holding, name: Str) {
     >
       "Returned"
     </button>
+    <button
+      class="small"
+      aria-label="Lend {name}"
+      disabled={desk.list.readers.is_empty() or not holding.is_free(desk.today)}
+      on.click={lend()}
+    >
+      "Lend"
+    </button>
   </div>
+}
+
+// The list is as it was before the loan, while the reader was still in it.
+fn describe_loan(list: Waitlist, id: Int) -> Text {
+  at = list.holdings.find_where(holding => holding.id == id) else panic("that copy was lent")
+  due = words.date(desk.today, list.terms.loan_days)
+  "{names_of_copies(list)[at]} is lent to {words.name_at(list.readers, 0)}, due {due}."
 }
 
 fn state_of(holding: Holding) -> Text {

@@ -81,13 +81,28 @@ pub fn change(make_change: pure fn(edit Waitlist)) -> ignorable Bool {
   take_step(all => all.change_book(id, make_change))
 }
 
+// Lends one of the open book's copies. This returns the list that the loan was made from, which
+// another tab may have just changed, or none if the copy couldn't be lent.
+pub fn lend(holding_id: Int) -> Waitlist? {
+  // The page can be a minute behind at midnight, and a wrong due date would stay wrong.
+  @today = read_date()
+  (id, day) = (@open_id, @today)
+  before = save(all => all.change_book(id, list => list.lend(holding_id, day)))
+  if not record_step(before) { return none }
+  before.book(id)?.list
+}
+
 pub fn set_currency(chosen: Currency) { take_step(all => all.currency = chosen) }
 
 pub fn set_budget(amount: Budget?) { take_step(all => all.budget = amount) }
 
-// An edit comes through here, so that it's saved and can be undone.
+// Makes an edit that's saved and can be undone.
 fn take_step(make_change: pure fn(edit Library)) -> ignorable Bool {
-  before = save(make_change)
+  record_step(save(make_change))
+}
+
+// This returns false if nothing has changed, and so there's nothing to undo.
+fn record_step(before: Library) -> Bool {
   if before == @kept { return false }
   @history.record(before)
   true
