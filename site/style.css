@@ -36,8 +36,8 @@ h2, h3 { font-family: var(--font-heading) }
 .panel > header { display: flex; flex-wrap: wrap; gap: 0.5rem 1rem; align-items: center; justify-content: space-between; margin-bottom: 0.75rem }
 .panel h2 { margin: 0; font-size: 1.25rem }
 
-/* A question quotes the book's title, which may be one long word. */
-dialog.confirm { overflow-wrap: anywhere }
+/* A question or a notice quotes a title or a name, which may be one long word. */
+dialog.confirm, .toast { overflow-wrap: anywhere }
 
 /* On a wide screen the entries stay beside the results that they change. */
 @media (width >= 60rem) {

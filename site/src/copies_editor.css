@@ -11,5 +11,6 @@ header { display: flex; gap: 0.4rem; align-items: center; color: var(--print) }
 .fields :global(input) { width: 100% }
 
 .circulation { display: flex; gap: 0.5rem; width: fit-content; margin-top: 0.5rem; border-radius: var(--radius) }
+.circulation:focus-visible { outline: 2px solid var(--ring); outline-offset: 2px }
 
 .adders { display: grid; grid-template-columns: 1fr 1fr; gap: 0.5rem }
