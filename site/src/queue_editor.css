@@ -11,6 +11,7 @@
 .place { min-width: 1.4rem; text-align: end; color: var(--muted-foreground); font-variant-numeric: tabular-nums }
 .reader input { flex: 1; min-width: 0; min-height: 2rem; padding-block: 0; border-color: transparent; background: none; box-shadow: none }
 .reader input:hover { border-color: var(--border) }
+.reader input:focus-visible { outline: 2px solid var(--ring) }
 .chosen .place, .chosen input { color: var(--stamp-red); font-weight: 600 }
 
 .add { display: grid; grid-template-columns: minmax(0, 1fr) auto; gap: 0.5rem; align-items: start }
