@@ -123,7 +123,9 @@ These are proved for every list, date, outlook and what-if.
 
 - No two of its readers share an id, and nor do two copies.
 - Adding readers puts them at the back, and shrinking the queue takes them from there. Renaming, removing or moving a reader affects that one alone, and leaves the others in order.
-- Removing a copy, or setting its due date or its loans left, changes no other.
+- Removing a copy, or setting its due date or its loans left, changes no other. A return is setting the due date to blank.
+- **A loan takes just the first reader out of the queue,** and the others keep their order. It makes that copy due after the book's loan length, takes one loan off a license, and changes no other copy.
+- **No loan is made of a print copy that has a due date, a license before its due date, or a license with no loans left.** Any other copy is lent if someone is waiting, unless it would be due after the year 9999. A loan that's refused changes nothing.
 - None of those edits changes anything else.
 - No new reader or copy gets an id that has been retired, and retiring a list's ids covers them all. That each save retires them is only tested.
 
@@ -144,6 +146,7 @@ These are proved for every list, date, outlook and what-if.
 - **That returns within the "give or take" put every turn between its early and late dates.** A desk is simulated a day at a time, with overdue and shelved copies, and with what-ifs. It counts each return from its real due date. A license comes back within the same range, but never late. Random mixes of early and late returns have to land between those dates, and each outlook has to match the desk loan for loan. For that match alone, a copy whose late day has come is given the due date that the outlook assumes.
 - **All that the page shows:** the dates, prices, chart, bars, tables, totals, note and order. Page tests read those back, and compare them with answers that were worked out by hand. That includes the chart's scale and ticks, and the wording of dates and money.
 - That the page's controls make the right edits, and that the chosen reader stays chosen. Random edits to the queue are compared with a plain list.
+- That **Returned** and **Lend** act on their own copy with today's date, are disabled when they should be, keep the focus in the row, and are each one step for Undo. Random presses in two tabs are compared with a plain shelf. That a double click or a held key is one press, and that the notice names who really got the copy, even after a change in another tab that this one hasn't heard of.
 - That each tab stays on its book, and that Undo and Redo open the right one. Random steps in two tabs are compared with a plain list of books.
 - That no field's unfinished entry lands in another book when its own is removed, even if the tab hasn't heard of that.
 - That a recommendation for an earlier budget isn't shown while the next is being worked out. Its speed was measured by hand.
@@ -155,7 +158,7 @@ These are proved for every list, date, outlook and what-if.
 - That the keyboard can reach all that the chart's tooltips say, and that the chosen bar stays in sight.
 - That the Queue, Copies and Loans tabs, and the controls under them, keep their height and can be scrolled to, with long lists and in windows down to 200 pixels high.
 - That the amounts under a card's bars are at least 6 pixels apart, and the waits above them don't overlap.
-- That the target's line passes behind the chart's words. The focus rings in the queue were only checked by eye.
+- That the target's line passes behind the chart's words. The focus rings in the queue, and round a copy's two buttons, were only checked by eye.
 - What each field says of a number that it refuses, and that a refused date brings just one notice.
 
 ## The code
