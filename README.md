@@ -75,30 +75,30 @@ The brief leaves these open, and this is what was decided.
 
 ## The rules, and what's proved
 
-These are proved for every list, date, outlook and what-if.
+These are proved for every list, date, outlook and what-if, except where a line says "only tested". The buttons, what's drawn on the screen, and saving are only tested.
 
-**The dates,** in [promises.stet](site/src/promises.stet) and [timetable.stet](site/src/timetable.stet):
+**The estimated dates,** in [promises.stet](site/src/promises.stet) and [timetable.stet](site/src/timetable.stet):
 
 - **Readers are served in queue order.** Nobody's turn comes before that of someone ahead of them.
 - **No copy is lent to two people at once,** or before it's expected back from whoever has it now. On the typical and late outlooks, no copy is passed on before its due date.
 - **An electronic copy never exceeds its allowed loans,** whether the library has it or would buy it.
 - **Adding a copy never makes anyone's turn later.** Nor does buying more of either kind, or cutting loans further. That's because a loan's length depends on the copy and never on the reader, so a new copy can't disturb the others.
-- Each copy is first free, and each loan lasts, just as "How it estimates" says. A loan begins on the day that its copy is first free, or that an earlier reader brings it back.
-- Each turn comes on the first day by which the copies can have served that many readers. Everyone gets one if the library owns a print copy.
+- The day that each copy is first free, and the length of each loan, follow "How it estimates". So every copy is counted on to come back, however overdue it is. A loan begins on the day that its copy is first free, or that an earlier reader brings it back.
+- Each turn comes as soon as the copies allow, once everyone ahead has been served. Everyone gets a turn if the library owns a print copy.
 - The early date is never after the typical one, nor that after the late one, however overdue a copy is.
-- If a print copy that's out now comes back within the give or take of the typical lateness, measured from its real due date, it's back between its early and late days. That the same goes for every later turn is only tested.
-- Until a copy's late day, the date that it's expected back on doesn't slip as that date draws near.
+- If a print copy that's out now is as late as usual, within the give or take, it's back between its early and late days. That the same goes for every later turn is only tested.
+- A copy's expected return date stays the same from day to day, until that date passes or its late day comes.
 
 **The chart,** in [chart.stet](site/src/chart.stet):
 
-- Its bars are those same loans, each on its own copy's lane, with the right days on the hold shelf and overdue. None covers another or the present loan, or runs past the chart's last day.
+- Its bars are those same loans, each in its own copy's row, with the right days on the hold shelf and overdue. None covers another or the present loan, or runs past the chart's last day.
 - A license is marked as expired just when the bars that are drawn use up its loans, and where the last one ends.
 
 **The cards,** in [advice.stet](site/src/advice.stet) and [options.stet](site/src/options.stet):
 
-- The number on each card meets the target, and no smaller one does. Loans are never cut below the shortest allowed.
+- The number on each card meets the chosen reader's target on the chart's outlook, and no smaller change does. Loans are never cut below the shortest allowed.
 - "Not enough" means that no number of copies would do, or no loan length down to the shortest allowed. It's only said of print copies if they'd arrive after the target, and of licenses if the target has passed.
-- Each bar has the real wait at its amount, and none is longer than the one to its left. The first is for no change, and the amount that's needed has the first bar that meets the target.
+- Each bar has the estimated wait at its amount, and none is longer than the one to its left. The first is for no change, and the amount that's needed has the first bar that meets the target.
 - Costs are exact to the cent. "Cheaper to buy" goes to the lower total, and only if both kinds can meet the target. No number of the other kind would meet it as cheaply, though a mix of the two might.
 
 **The table of books,** in [standing.stet](site/src/standing.stet) and [order.stet](site/src/order.stet):
@@ -109,31 +109,31 @@ These are proved for every list, date, outlook and what-if.
 **The recommendation,** in [spending.stet](site/src/spending.stet) and [sharing.stet](site/src/sharing.stet):
 
 - **It never costs more than the budget.**
-- **No purchases within the budget would bring more readers within their targets,** or as many for less, or as many for the same money with fewer items. That covers every mix of up to 501 print copies and 501 licenses for each book, which is more than one for each reader.
+- **No purchases within the budget would bring more readers within their targets,** or as many for less, or as many for the same money with fewer items. That's on the chart's outlook, and another outlook may need more. It covers every mix of up to 501 print copies and 501 licenses for each book, which is more than one for each reader.
 - It never shortens loans, and buys nothing for a book whose target has passed or whose readers are all in time.
 
 **The books,** in [library.stet](site/src/library.stet), which is the only file that can change them:
 
-- **Editing, adding or removing a book changes no other,** nor the currency or the budget, and the books stay in order.
-- An added book is empty, has the terms, the prices and the target of the list that it's modeled on, and is refused just when there are 30. Removing the only book leaves a new one, with the same terms, prices and target.
-- No two books share an id, and a new book gets one that none has had.
-- Going back to another version restores every book, the currency and the budget as they were.
+- **Editing, adding or removing a book changes no other,** nor the currency or the budget, and the books stay in order. That an edit is kept in its own book is only tested.
+- An added book is empty, and copies another book's terms, prices and target. It's refused just when there are already 30. Removing the only book leaves a new one, with the same terms, prices and target.
+- Each book has its own id, a hidden number that tells it from others with the same title. A new book never gets a removed one's id.
+- **Undo and Redo restore every book, the currency and the budget as they were.** What's proved is that a version is put back whole. That they pick the right version is only tested, and today they reach back only 200 changes ([REVIEWS.md](REVIEWS.md)).
 
 **A book's list,** in [waitlist.stet](site/src/waitlist.stet), which is the only file that can edit the queue or the copies:
 
-- No two of its readers share an id, and nor do two copies.
+- Each reader and each copy has its own id too. A new one never gets an id that's marked as used. That each save marks them is only tested.
 - Adding readers puts them at the back, and shrinking the queue takes them from there. Renaming, removing or moving a reader affects that one alone, and leaves the others in order.
-- Removing a copy, or setting its due date or its loans left, changes no other. A return is setting the due date to blank.
+- Removing a copy, or setting its due date or its loans left, changes no other. A return just blanks the due date.
 - **A loan takes just the first reader out of the queue,** and the others keep their order. It makes that copy due after the book's loan length, takes one loan off a license, and changes no other copy.
 - **No loan is made of a print copy that has a due date, a license before its due date, or a license with no loans left.** Any other copy is lent if someone is waiting, unless it would be due after the year 9999. A loan that's refused changes nothing.
 - None of those edits changes anything else.
-- No new reader or copy gets an id that has been retired, and retiring a list's ids covers them all. That each save retires them is only tested.
 
 ### Where the proofs stop
 
-- They stop at the values that the views are given. No claim says that a view asks about the right book, reader, plan, budget and outlook, or shows the answer in the right place, or that a button makes the right edit.
-- They cover calculations that finish. Working out the dates is proved to finish without a panic, given enough memory. The chart's layout, the cards' numbers and the sharing of the budget are proved to finish. That those don't panic is only tested, and so is that the edits, the table's counts and the thinning of a card's bars finish without one.
-- They take Stet's count of the days between two dates on trust.
+- No proof says that the page asks about the right book, reader, what-if, budget, outlook and day, or shows the latest answer in the right place, or that a button makes the right edit.
+- No proof covers saving. A browser that's killed, and not closed, can lose its last changes, loans among them.
+- A rule holds whenever its calculation gives an answer. Working out the dates is proved never to hang or crash, given enough memory. The chart's layout, the cards' numbers and the sharing of the budget are proved never to hang. For the rest, that it doesn't hang or crash is only tested.
+- The proofs take Stet's count of the days between two dates on trust.
 
 ## What's checked, and not proved
 
