@@ -1,5 +1,6 @@
 // The top of app.tests says when the example's copies come free.
 import test_tabs { BrowserTab, css, open_tab }
+import ./steps { waits }
 
 with test_tabs
 
@@ -13,8 +14,6 @@ fn enter(tab: BrowserTab, field: Str, text: Str) {
   tab.type(field, text)
   tab.focus("Book")
 }
-
-fn waits(tab: BrowserTab) -> List<Text> { tab.texts(css(".stamp .wait")) }
 
 test "a new print copy is on the shelf until it's given a due date" {
   tab = open_section("Copies (4)")

@@ -1,7 +1,8 @@
 // A browser reports each date that the keys pass through, and each step of a number, as a change.
 // The list should only ever get the entry that the person ends on. These run in Chromium.
 import random
-import test_tabs { BrowserTab, css, open_tab, wait }
+import test_tabs { css, open_tab, wait }
+import ./steps { notices }
 
 with test_tabs
 
@@ -39,9 +40,6 @@ test "a date is saved once, on Enter or on leaving it, whatever keys led to it" 
     expect tab.value(field) == before and tab.is_disabled("Undo")
   }
 }
-
-// Stet's own notices, and then the page's.
-fn notices(tab: BrowserTab) -> List<Text> { tab.texts(css("#notices > *, .toast")) }
 
 test "a year that isn't in full brings one notice, and so does a day that doesn't exist" {
   tab = open_tab("/")

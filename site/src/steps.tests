@@ -6,6 +6,25 @@ pub fn enter(tab: BrowserTab, field: Str, text: Str) {
   tab.press("enter")
 }
 
+// Presses keys such as "0 4 enter", one after another.
+pub fn press_each(tab: BrowserTab, keys: Str) {
+  for key in keys.split(' ') { tab.press(key) }
+}
+
+// Stet's own notices, and then the page's.
+pub fn notices(tab: BrowserTab) -> List<Text> { tab.texts(css("#notices > *, .toast")) }
+
+// The chosen reader's early, typical and late waits.
+pub fn waits(tab: BrowserTab) -> List<Text> { tab.texts(css(".stamp .wait")) }
+
+// The example, with its copies shown and Amara chosen.
+pub fn open_copies() -> BrowserTab {
+  tab = open_tab("/")
+  tab.type("Place in line", "0")
+  tab.click("Copies (4)")
+  tab
+}
+
 pub fn titles(tab: BrowserTab) -> List<Text> { tab.texts(css("#open-book option")) }
 
 pub fn is_stored(tab: BrowserTab, word: Str) -> Bool {
