@@ -1,6 +1,8 @@
 // Erasing a date is typing, so it counts only on Enter or on leaving the field. These run in
 // Chromium.
+import random
 import test_tabs { BrowserTab, css }
+import time { Date }
 import ./steps { notices, open_copies, press_each, waits }
 
 with test_tabs
@@ -44,4 +46,67 @@ test "erasing and retyping is one step for Undo, and a blank that's entered shel
   press_each(tab, "{erasure} enter")
   expect tab.texts(css(".state"))[0] == "on the shelf" and notices(tab).is_empty()
   expect waits(tab) == ["today", "today", "today"]
+}
+
+// These go from the month to a blank field: at once, or by way of a date that's good or refused.
+const detours: List<Text> = [
+  erasure,
+  "up {erasure}",
+  "0 4 3 1 left left {erasure}",
+  "{erasure} 0 5 0 5 2 0 2 9 left left {erasure}",
+]
+
+// Each pairs a part's keys with its number, which is 0 if it's left blank.
+const months: List<(Text, Int)> = [("right", 0), ("0 4", 4)]
+const days: List<(Text, Int)> = [("right", 0), ("1 5", 15), ("3 1", 31)]
+const years: List<(Text, Int)> = [("right", 0), ("2 7", 27), ("2 0 2 8", 2028)]
+
+// After a reload, a field can only show what was saved.
+fn saved_date(tab: BrowserTab, field: Str) -> Text {
+  tab.reload()
+  tab.click("Copies (4)")
+  tab.value(field)
+}
+
+test "only what a date field ends on can be saved, whatever it was on the way" {
+  set_time_limit(120s)
+  (field, before) = each(
+    ("Print 1: due back", "2027-03-03"),
+    ("License 1: due back", "2027-03-08"),
+    ("Target date", "2027-04-12"),
+  )
+  (month_keys, month) = months[each(0..2)]
+  tab = open_copies()
+  var rng = random.new(field.size + month)
+  for (day_keys, day) in days {
+    for (year_keys, year) in years {
+      tab.store(:local, "waitlist", none)
+      expect saved_date(tab, field) == before
+      tab.focus(field)
+      press_each(tab, "{detours[rng.below(detours.size)]} {month_keys} {day_keys} {year_keys}")
+      expect tab.stored(:local, "waitlist") is none
+      finish(tab, if rng.below(2) == 0 { "enter" } else { "leave" })
+
+      // A blank puts a copy on the shelf, but there's always a target.
+      is_blank = month + day + year == 0
+      after = if year >= 1000 and Date.of(year, month, day) is some(date) {
+        "{date}"
+      } else if is_blank and field != "Target date" {
+        ""
+      } else {
+        before
+      }
+
+      expect notices(tab).size == if after == before and not is_blank { 1 } else { 0 }
+      expect tab.value(field) == after
+      if after == before {
+        expect tab.stored(:local, "waitlist") is none and tab.is_disabled("Undo")
+      } else {
+        tab.click("Undo")
+        expect tab.value(field) == before and tab.is_disabled("Undo")
+        tab.click("Redo")
+        expect saved_date(tab, field) == after
+      }
+    }
+  }
 }
