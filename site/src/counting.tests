@@ -1,7 +1,8 @@
 // A number's field leaves out a key that it doesn't know, so its text can read as a number that
 // nobody typed. Such an entry is refused. These run in Chromium.
+import random
 import test_tabs { BrowserTab, css, open_tab }
-import ./steps { notices, press_each, waits }
+import ./steps { notices, number_fields, press_each, waits }
 
 with test_tabs
 
@@ -37,4 +38,57 @@ test "a refused count can be put right without leaving the field" {
   expect queue(tab).size == 14
   retype(tab, "Readers waiting", "1 2 {each("enter", "tab")}")
   expect queue(tab).size == 12 and notices(tab).is_empty()
+}
+
+// What may come before an entry: no edit, a step by an arrow, or an entry that's refused.
+const leads: List<Text> = ["end", "down", "up", "ctrl+a 1 , 9 enter"]
+const strays: List<Text> = ["space", ",", "x"]
+
+// The page opens on the queue, whose label has the count in it.
+fn reopen(tab: BrowserTab, section: Str) {
+  tab.reload()
+  if not section.starts_with("Queue") { tab.click(section) }
+}
+
+// Enters 12, with a stray key in the middle or without.
+fn try_twelve(tab: BrowserTab, section: Str, field: Str, lead: Str, stray: Str?, ending: Str) {
+  tab.store(:local, "waitlist", none)
+  reopen(tab, section)
+  tab.focus(field)
+  press_each(tab, lead)
+  before = tab.stored(:local, "waitlist")
+  press_each(tab, if stray is some(key) { "ctrl+a 1 {key} 2" } else { "ctrl+a 1 2" })
+  expect tab.stored(:local, "waitlist") == before
+  tab.press(ending)
+  expect notices(tab).size == if stray is none { 0 } else { 1 }
+  expect (tab.stored(:local, "waitlist") == before) == (stray is not none)
+
+  // Once it's left, the field shows what's saved.
+  tab.click("Book")
+  shown = tab.value(field).to_float()
+  expect (shown == 12.0) == (stray is none)
+  reopen(tab, section)
+  expect tab.value(field).to_float() == shown
+}
+
+test "a count is saved if it's accepted and only then, whatever keys led to it" {
+  set_time_limit(120s)
+  (lead, ending) = (leads[each(0..leads.size)], each("enter", "tab"))
+  tab = open_tab("/")
+  try_twelve(tab, "Queue (14)", "Readers waiting", lead, none, ending)
+  for stray in strays {
+    try_twelve(tab, "Queue (14)", "Readers waiting", lead, stray, ending)
+  }
+}
+
+test "a number in any other field is saved if it's accepted and only then" {
+  set_time_limit(120s)
+  (section, _, fields) = number_fields[each(1..number_fields.size)]
+  tab = open_tab("/")
+  var rng = random.new(fields.size)
+  for field in fields {
+    (lead, ending) = (leads[rng.below(leads.size)], if rng.below(2) == 0 { "enter" } else { "tab" })
+    try_twelve(tab, section, field, lead, none, ending)
+    try_twelve(tab, section, field, lead, strays[rng.below(strays.size)], ending)
+  }
 }

@@ -1,12 +1,8 @@
 // A number that's refused changes nothing, and the page names the field and says what to change.
 import test_tabs { BrowserTab, css, open_blank_tab, open_tab }
+import ./steps { number_fields }
 
 with test_tabs
-
-const beside_the_results: List<Text> = [
-  "Target in days", "Price of a copy", "Delivery takes",
-  "Price of a license", "Expires after", "No shorter than", "Budget",
-]
 
 // Each of these pairs an entry with the advice that it should get.
 const bad_prices: List<(Text, Text)> = [
@@ -48,18 +44,11 @@ fn expect_refusal(tab: BrowserTab, field: Str, entry: Str, advice: Str) {
 
 test "every field for a number says what to change, for each kind of bad entry" {
   set_time_limit(120s)
-  cases: List<(Text, Text, List<Text>)> = [
-    ("Queue (14)", ".entries", ["Readers waiting"]),
-    ("Copies (4)", ".entries", ["License 1: loans left"]),
-    ("Loans", ".entries", ["Loan length", "Typical lateness", "Give or take", "Time to pick up"]),
-    ("Loans", ".details", beside_the_results),
-  ]
-
   tab = open_tab("/")
-  for (section, area, fields) in cases {
+  for (section, area, fields) in number_fields {
     tab.click(section)
 
-    // A new field has to be listed above.
+    // A new field has to be listed in steps.tests.
     expect tab.count(css("{area} input[type=number]")) == fields.size
     for field in fields {
       for (entry, advice) in bad_entries(field) { expect_refusal(tab, field, entry, advice) }

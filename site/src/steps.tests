@@ -1,6 +1,19 @@
 // Steps that several files of page tests share.
 import test_tabs { BrowserTab, css, open_tab }
 
+const beside_the_results: List<Text> = [
+  "Target in days", "Price of a copy", "Delivery takes",
+  "Price of a license", "Expires after", "No shorter than", "Budget",
+]
+
+// Every field for a number on the example, after the section to open and the area that it's in.
+pub const number_fields: List<(Text, Text, List<Text>)> = [
+  ("Queue (14)", ".entries", ["Readers waiting"]),
+  ("Copies (4)", ".entries", ["License 1: loans left"]),
+  ("Loans", ".entries", ["Loan length", "Typical lateness", "Give or take", "Time to pick up"]),
+  ("Loans", ".details", beside_the_results),
+]
+
 pub fn enter(tab: BrowserTab, field: Str, text: Str) {
   tab.type(field, text)
   tab.press("enter")
