@@ -1,8 +1,10 @@
 // Edits who is waiting, and in what order.
+import browser
 import icons { Icon }
 import unicode
 import extra/sortable { Sortable }
 import ./desk
+import ./fields { field_of }
 import ./waitlist { QueueSize, Reader, max_readers }
 import ./words
 
@@ -34,6 +36,7 @@ pub view QueueEditor() {
 // count that would drop one waits for Enter, or for the field to be left.
 view Count() {
   var held: QueueSize? = none
+  var is_editing = false
   live size: QueueSize = desk.list.readers.size
   live shown: QueueSize = @held else @size
 
@@ -44,24 +47,33 @@ view Count() {
 
   fn step_to(count: QueueSize) {
     drops_a_name = desk.list.readers[min(count, @size)..].any(reader => reader.name != "")
-    if drops_a_name { @held = count } else { resize(count) }
+    if @is_editing and drops_a_name { @held = count } else { resize(count) }
   }
 
-  // The field itself refuses any other text, and says why.
-  fn finish(text: Str) {
-    if text.to_int() is some(number) and QueueSize.of(number) is some(count) { resize(count) }
+  // The text isn't read here, since "1 2" reads as 12. Stet knows what was typed, and only passes
+  // on a change that it accepts.
+  fn finish() {
+    if replace(edit @is_editing, false) { Window.report_change("count") }
   }
 
-  <label class="count" on.focusout={@held = none}>
+  // A count that's held goes with any entry that has been typed over it and refused.
+  fn leave(field: HTMLInputElement) {
+    count = @held.take() else return finish()
+    @is_editing = false
+    if field.validity.valid { resize(count) }
+  }
+
+  <label class="count" on.input={@is_editing = true}>
     "Readers waiting"
     <input
+      id="count"
       type="number"
       min="0"
       max={max_readers}
       value={@shown}
       on.change={step_to(value)}
-      on.keydown.enter={finish(value)}
-      on.blur={finish(value)}
+      on.keydown.enter={finish()}
+      on.blur={leave(field_of(event.handle))}
     />
   </label>
 }
