@@ -1,8 +1,9 @@
 // A tab undoes and redoes its own changes, back to the last one from elsewhere and no further,
 // whether or not it has heard of that one.
 import json
-import test_tabs { BrowserTab, open_blank_tab }
+import test_tabs { BrowserTab, css, open_blank_tab, open_tab }
 import ./library { Library }
+import ./steps { enter, titles }
 import ./waitlist { Waitlist }
 
 with test_tabs
@@ -51,4 +52,45 @@ test "Undo and Redo move through this tab's changes, and never erase another's" 
 
     expect saved_title(tab) == title
   }
+}
+
+// Dune is the example, and Emma is empty.
+fn remove_dune() -> BrowserTab {
+  tab = open_tab("/")
+  enter(tab, "Book", "Dune")
+  tab.click("Add a book")
+  enter(tab, "Book", "Emma")
+  tab.type("Open book", "Dune")
+  for button in ["Remove this book", "Remove the book"] { tab.click(button) }
+  tab
+}
+
+fn expect_dune_back(tab: BrowserTab) {
+  expect titles(tab) == ["Dune", "Emma"] and tab.value("Book") == "Dune"
+  expect tab.is_visible("Queue (14)") and tab.is_visible("Copies (4)")
+  expect tab.texts(css(".everyone tbody button")).join(" ")
+    == "Amara Ben Chloe Dev Elena Farid Grace Hugo Ines Jonas Kofi Lena Mateo Nadia"
+  tab.type("Open book", "Emma")
+  expect tab.is_visible("Queue (0)")
+}
+
+test "a removed book comes back after 205 presses of an arrow, and Redo takes it away again" {
+  set_time_limit(240s)
+  tab = remove_dune()
+  tab.focus("Readers waiting")
+  for _ in 0..205 { tab.press("up") }
+  tab.focus("Undo")
+  for _ in 0..206 { tab.press("enter") }
+  expect_dune_back(tab)
+  tab.focus("Redo")
+  for _ in 0..206 { tab.press("enter") }
+  expect tab.is_disabled("Redo") and titles(tab) == ["Emma"] and tab.is_visible("Queue (205)")
+}
+
+test "a removed book comes back after 999 other changes" {
+  set_time_limit(240s)
+  tab = remove_dune()
+  for count in 1..=999 { enter(tab, "Readers waiting", "{count % 2}") }
+  for _ in 0..1000 { tab.click("Undo") }
+  expect_dune_back(tab)
 }
