@@ -1,6 +1,7 @@
 // A tab undoes and redoes its own changes, back to the last one from elsewhere and no further,
 // whether or not it has heard of that one.
 import json
+import random
 import test_tabs { BrowserTab, css, open_blank_tab, open_tab }
 import ./library { Library }
 import ./steps { enter, titles }
@@ -11,9 +12,9 @@ with test_tabs
 type Step = retitle | undo | redo | save_elsewhere(is_heard: Bool)
 type Steps = List<Step> where it.size <= 10
 
-fn saved_title(tab: BrowserTab) -> Text {
+fn saved(tab: BrowserTab) -> Library {
   text = tab.stored(:local, "waitlist") else panic("the test saves a list first")
-  json.decode_saved<Library>(text).books[0].list.title
+  json.decode_saved<Library>(text)
 }
 
 test "Undo and Redo move through this tab's changes, and never erase another's" (steps: Steps) {
@@ -50,7 +51,7 @@ test "Undo and Redo move through this tab's changes, and never erase another's" 
       }
     }
 
-    expect saved_title(tab) == title
+    expect saved(tab).books[0].list.title == title
   }
 }
 
@@ -93,4 +94,47 @@ test "a removed book comes back after 999 other changes" {
   for count in 1..=999 { enter(tab, "Readers waiting", "{count % 2}") }
   for _ in 0..1000 { tab.click("Undo") }
   expect_dune_back(tab)
+}
+
+// All that's saved, apart from which ids have been used.
+fn contents(tab: BrowserTab) -> Text {
+  library = saved(tab)
+  books = library.books.map(book => {
+    "{book.id} {book.list.title} {json.encode(book.list.readers)} {json.encode(book.list.target)}"
+  })
+
+  "{books.join(", ")} {library.budget else 0}"
+}
+
+fn change_something(tab: BrowserTab, kind: Int, number: Int) {
+  match kind {
+    0 => if titles(tab).size < 3 { tab.click("Add a book") }
+    1 => if tab.is_enabled("Remove this book") {
+      tab.click("Remove this book")
+      if tab.is_visible("Remove the book") { tab.click("Remove the book") }
+    }
+    2 => enter(tab, "Book", "Title {number}")
+    3 => enter(tab, "Readers waiting", "{number % 3}")
+    4 => enter(tab, "Target in days", "{number}")
+    else => enter(tab, "Budget", "{number}")
+  }
+}
+
+test "Undo goes back through every change since the page was loaded, over 1,000 of any kinds" {
+  set_time_limit(240s)
+  tab = open_blank_tab()
+  tab.store(:local, "waitlist", json.encode(Library(Waitlist())))
+  tab.visit("/")
+  var rng = random.new(1), versions: List<Text> = [contents(tab)]
+  while versions.size <= 1100 {
+    change_something(tab, rng.below(6), versions.size)
+    if contents(tab) != versions.last() { versions.push(contents(tab)) }
+  }
+
+  for version in versions.reversed()[1..] {
+    tab.click("Undo")
+    expect contents(tab) == version
+  }
+
+  expect tab.is_disabled("Undo")
 }
