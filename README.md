@@ -13,7 +13,7 @@ It's written in Stet, whose pages are experimental. It has only been tried in Ch
 
 The page opens on an example. Change that, or press **Add a book**.
 
-1. Enter the **queue** as a count or as names, the **copies** with their due dates, and the terms of the **loans**. What you type takes effect when you press Enter or leave the field. Erasing is typing too, and a due date that's then wholly blank puts its copy on the shelf. A day from the calendar counts at once, and so does a number's arrow, unless it would drop a named reader. A number or a date that's refused changes nothing, and a notice says what would do: a price or the budget has at most two decimal places, and other numbers are whole. Each change is saved, and can be undone until the page is reloaded or another tab changes anything. A reload loses whatever is typed and not yet entered.
+1. Enter the **queue** as a count or as names, the **copies** with their due dates, and the terms of the **loans**. What you type takes effect when you press Enter or leave the field. Erasing is typing too, and a due date that's then wholly blank puts its copy on the shelf. A day from the calendar counts at once, and so does a number's arrow, unless it would drop a named reader. A number or a date that's refused changes nothing, and a notice says what would do: a price or the budget has at most two decimal places, and other numbers are whole. Each change is saved, and can be undone until the page is reloaded or another tab changes anything, however many changes follow it. A reload loses whatever is typed and not yet entered.
 2. Choose a reader by the slider, the chart or the table. The card gives their early, typical and late dates, and copies a note to send them. The slider's last stop is someone who joins today. A line under the chart says which copy they get. While the chosen reader is out of the queue, the page goes back to the last in line.
 3. Set a target, in days or as a date. Three cards say how many print copies or licenses would meet it, or how short the loans would have to be. Their bars show the wait at a few amounts, and at fewer when the numbers are long, but always for no change and for the amount that's needed. **What if** tries any mix of those on the chart, without changing the list.
 
@@ -117,7 +117,7 @@ These are proved for every list, date, outlook and what-if, except where a line 
 - **Editing, adding or removing a book changes no other,** nor the currency or the budget, and the books stay in order. That an edit is kept in its own book is only tested.
 - An added book is empty, and copies another book's terms, prices and target. It's refused just when there are already 30. Removing the only book leaves a new one, with the same terms, prices and target.
 - Each book has its own id, a hidden number that tells it from others with the same title. A new book never gets a removed one's id.
-- **Undo and Redo restore every book, the currency and the budget as they were.** What's proved is that a version is put back whole. That they pick the right version is only tested, and today they reach back only 200 changes ([REVIEWS.md](REVIEWS.md)).
+- **Undo and Redo restore every book, the currency and the budget as they were.** What's proved is that a version is put back whole. That they pick the right version is only tested.
 
 **A book's list,** in [waitlist.stet](site/src/waitlist.stet), which is the only file that can edit the queue or the copies:
 

@@ -28,7 +28,10 @@ var choice = Choice.last_in_line
 
 // The example as this tab last showed it. Nothing in that was entered by anyone.
 var untouched_example = Library(example(@opened_on))
-var history = History<Library>.new(max_steps: 200)
+
+// The question before a removal sets no limit on Undo, so there's none. On a page, the steps share
+// whatever they didn't change, and each takes a few kilobytes.
+var history = History<Library>.new(max_steps: Size.max_items())
 
 // Undo would erase what another tab has done, so a change from there ends the history.
 live saved =
