@@ -3,12 +3,9 @@
 import random
 import test_tabs { BrowserTab, css }
 import time { Date }
-import ./steps { notices, open_copies, press_each, waits }
+import ./steps { date_fields, erasure, notices, open_copies, press_each, saved_date, waits }
 
 with test_tabs
-
-// These erase the month, the day and the year, and go back to the month.
-const erasure = "backspace right backspace right backspace left left"
 
 fn finish(tab: BrowserTab, ending: Str) {
   if ending == "enter" { tab.press("enter") } else { tab.click("Book") }
@@ -29,9 +26,7 @@ test "a due date that's erased and then mistyped stays as it was" {
   finish(tab, ending)
   expect notices(tab).size == 1 and waits(tab) == ["tomorrow", "in 5 days", "in 7 days"]
   expect tab.is_disabled("Undo") and tab.is_disabled("Lend {name}")
-  tab.reload()
-  tab.click("Copies (4)")
-  expect tab.value("{name}: due back") == due
+  expect saved_date(tab, "{name}: due back") == due
 }
 
 test "erasing and retyping is one step for Undo, and a blank that's entered shelves the copy" {
@@ -61,20 +56,9 @@ const months: List<(Text, Int)> = [("right", 0), ("0 4", 4)]
 const days: List<(Text, Int)> = [("right", 0), ("1 5", 15), ("3 1", 31)]
 const years: List<(Text, Int)> = [("right", 0), ("2 7", 27), ("2 0 2 8", 2028)]
 
-// After a reload, a field can only show what was saved.
-fn saved_date(tab: BrowserTab, field: Str) -> Text {
-  tab.reload()
-  tab.click("Copies (4)")
-  tab.value(field)
-}
-
 test "only what a date field ends on can be saved, whatever it was on the way" {
   set_time_limit(120s)
-  (field, before) = each(
-    ("Print 1: due back", "2027-03-03"),
-    ("License 1: due back", "2027-03-08"),
-    ("Target date", "2027-04-12"),
-  )
+  (field, before) = date_fields[each(0..date_fields.size)]
   (month_keys, month) = months[each(0..2)]
   tab = open_copies()
   var rng = random.new(field.size + month)

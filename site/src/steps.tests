@@ -14,6 +14,16 @@ pub const number_fields: List<(Text, Text, List<Text>)> = [
   ("Loans", ".details", beside_the_results),
 ]
 
+// A date field of each kind on the example, with its date.
+pub const date_fields: List<(Text, Text)> = [
+  ("Print 1: due back", "2027-03-03"),
+  ("License 1: due back", "2027-03-08"),
+  ("Target date", "2027-04-12"),
+]
+
+// These keys erase a date's month, its day and its year, and go back to the month.
+pub const erasure = "backspace right backspace right backspace left left"
+
 pub fn enter(tab: BrowserTab, field: Str, text: Str) {
   tab.type(field, text)
   tab.press("enter")
@@ -36,6 +46,13 @@ pub fn open_copies() -> BrowserTab {
   tab.type("Place in line", "0")
   tab.click("Copies (4)")
   tab
+}
+
+// After a reload, a date field can only show what was saved.
+pub fn saved_date(tab: BrowserTab, field: Str) -> Text {
+  tab.reload()
+  tab.click("Copies (4)")
+  tab.value(field)
 }
 
 pub fn titles(tab: BrowserTab) -> List<Text> { tab.texts(css("#open-book option")) }
