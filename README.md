@@ -13,7 +13,7 @@ It's written in Stet, whose pages are experimental. It has only been tried in Ch
 
 The page opens on an example. Change that, or press **Add a book**.
 
-1. Enter the **queue** as a count or as names, the **copies** with their due dates, and the terms of the **loans**. What you type takes effect when you press Enter or leave the field. Erasing is typing too, and a due date that's then wholly blank puts its copy on the shelf. A day from the calendar counts at once, and so does a number's arrow, unless it would drop a named reader. A number or a date that's refused changes nothing, and a notice says what would do: a price or the budget has at most two decimal places, and other numbers are whole. Each change is saved, and can be undone until the page is reloaded or another tab changes anything, however many changes follow it. A reload loses whatever is typed and not yet entered.
+1. Enter the **queue** as a count or as names, the **copies** with their due dates, and the terms of the **loans**. What you type takes effect when you press Enter or leave the field. Erasing is typing too, and a due date that's then wholly blank puts its copy on the shelf. A day from the calendar counts at once, whether the mouse or the keyboard opened it, and Escape there saves nothing. Escape also brings back a date that has just been erased. A number's arrow counts at once too, unless it would drop a named reader. A number or a date that's refused changes nothing, and a notice says what would do: a price or the budget has at most two decimal places, and other numbers are whole. Each change is saved, and can be undone until the page is reloaded or another tab changes anything, however many changes follow it. A reload loses whatever is typed and not yet entered.
 2. Choose a reader by the slider, the chart or the table. The card gives their early, typical and late dates, and copies a note to send them. The slider's last stop is someone who joins today. A line under the chart says which copy they get. While the chosen reader is out of the queue, the page goes back to the last in line.
 3. Set a target, in days or as a date. Three cards say how many print copies or licenses would meet it, or how short the loans would have to be. Their bars show the wait at a few amounts, and at fewer when the numbers are long, but always for no change and for the amount that's needed. **What if** tries any mix of those on the chart, without changing the list.
 
