@@ -1,6 +1,6 @@
 // What the page says of an overdue print copy. A test's clock starts on March 1, 2027.
 import test_tabs { BrowserTab, css, open_tab, wait }
-import ./steps { enter }
+import ./steps { enter, open_copies, waits }
 
 with test_tabs
 
@@ -78,4 +78,59 @@ test "a copy of the example that's two days overdue reaches the first reader soo
   expect tab.texts(css(".option .amount"))[..2] == ["4 more copies", "3 more licenses"]
   tab.type("Place in line", "0")
   expect dates(tab) == ["Mar 1, 2027", "Mar 2, 2027", "Mar 6, 2027"]
+}
+
+const caution = "A copy is overdue, so it may be later."
+
+fn warning(name: Str, days: Str) -> Text {
+  "These dates count on {name}, which is {days} overdue. Remove it if it's lost."
+}
+
+fn warnings(tab: BrowserTab) -> List<Text> { tab.texts(css(".answer .alert")) }
+
+fn copied_note(tab: BrowserTab) -> Text {
+  tab.click("Copy a note for this reader")
+  tab.copied() else panic("the note was just copied")
+}
+
+test "from a copy's late day, the card and the note warn of it, whoever is chosen" {
+  tab = open_copies()
+  enter(tab, "Print 1: due back", "2027-02-23")
+  expect warnings(tab).is_empty() and waits(tab) == ["today", "today", "tomorrow"]
+  enter(tab, "Print 1: due back", "2027-02-22")
+  expect waits(tab) == ["today", "in 3 days", "in 7 days"]
+  expect warnings(tab) == [warning("Print 1", "7 days")]
+  expect copied_note(tab)
+    == "As of Mar 1, 2027, you're 1st in line for “The Left Hand of Darkness”. "
+      + "We expect a copy to be ready around Mar 4, 2027. Depending on when others return it, "
+      + "that could be any time from Mar 1, 2027 to Mar 8, 2027. {caution}"
+  tab.type("Place in line", "13")
+  expect warnings(tab) == [warning("Print 1", "7 days")]
+  expect waits(tab) == ["in 82 days", "in 98 days", "in 114 days"]
+}
+
+test "the warning names the most overdue print copy, or the first of equals, until none is left" {
+  tab = open_copies()
+  for name in ["Print 1", "Print 3"] { enter(tab, "{name}: due back", "2027-02-01") }
+  for name in ["Print 2", "License 1"] { enter(tab, "{name}: due back", "2026-12-31") }
+  expect warnings(tab) == [warning("Print 2", "60 days")]
+  tab.click("Returned Print 2")
+  expect warnings(tab) == [warning("Print 1", "28 days")]
+  for name in ["Print 1", "Print 3"] { tab.click("Returned {name}") }
+  expect warnings(tab).is_empty() and not copied_note(tab).contains("overdue")
+}
+
+test "a copy that's due today brings no warning, even on its late day, until the night is over" {
+  tab = open_copies()
+  enter(tab, "Print 1: due back", "2027-03-01")
+  tab.click("Loans")
+  for field in ["Typical lateness", "Give or take"] { enter(tab, field, "0") }
+  tab.click("Copies (4)")
+  expect warnings(tab).is_empty()
+  enter(tab, "Print 1: due back", "2027-02-28")
+  expect warnings(tab) == [warning("Print 1", "1 day")]
+  tab.click("Undo")
+  expect warnings(tab).is_empty()
+  wait(24h)
+  expect warnings(tab) == [warning("Print 1", "1 day")]
 }
