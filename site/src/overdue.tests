@@ -1,6 +1,11 @@
 // What the page says of an overdue print copy. A test's clock starts on March 1, 2027.
-import test_tabs { BrowserTab, css, open_tab, wait }
+import json
+import test_tabs { BrowserTab, css, open_blank_tab, open_tab, wait }
+import time { Date }
+import ./library { Library }
+import ./samples { queue_of }
 import ./steps { enter, open_copies, waits }
+import ./waitlist { Holding, Terms, Waitlist }
 
 with test_tabs
 
@@ -133,4 +138,53 @@ test "a copy that's due today brings no warning, even on its late day, until the
   expect warnings(tab).is_empty()
   wait(24h)
   expect warnings(tab) == [warning("Print 1", "1 day")]
+}
+
+type Few = Int where 0 <= it <= 3
+type Behind = Int where -1 <= it <= 8
+data Drawn { is_print: Bool, days_overdue: Behind? }
+type Shelf = List<Drawn> where it.size <= 5
+
+fn holding_for(drawn: Drawn) -> Holding {
+  due = drawn.days_overdue.map(
+    days => Date.of(2027, 3, 1)?.plus_days(-days) else panic("it's near")
+  )
+  Holding { id: 0, format: if drawn.is_print { :print } else { :electronic(2) }, due }
+}
+
+test "the card and the note warn just when the open book's dates rest on a long overdue copy" (
+  shelf: Shelf,
+  lateness: Few,
+  spread: Few,
+  readers: Few,
+  button: Few,
+) {
+  var worst = 0, number = 0, expected = List<Text>()
+  for drawn in shelf.filter(one => one.is_print) {
+    number += 1
+    if drawn.days_overdue is some(days) and days > worst and days >= lateness + spread {
+      worst = days
+      expected = [warning("Print {number}", if days == 1 { "1 day" } else { "{days} days" })]
+    }
+  }
+
+  list = Waitlist(
+    title: "Dune",
+    readers: queue_of(readers),
+    holdings: shelf.map(holding_for),
+    terms: Terms { lateness, spread },
+  )
+  var library = Library(list)
+  library.add_book(list)
+  tab = open_blank_tab()
+  tab.store(:local, "waitlist", json.encode(library))
+  tab.visit("/")
+  if not shelf.is_empty() {
+    tab.click(["Early", "Typical", "Late", "One more license"][button])
+  }
+
+  expect warnings(tab) == expected
+  expect copied_note(tab).ends_with(". {caution}") == (worst > 0)
+  tab.type("Open book", "Untitled (book 2)")
+  expect warnings(tab).is_empty() and not copied_note(tab).contains("overdue")
 }
