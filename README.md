@@ -68,6 +68,7 @@ The brief leaves these open, and this is what was decided.
 - A turn is the day that a copy is ready for the reader. A print copy then waits to be picked up, is lent, and comes back, which is never sooner than the next day.
 - A print copy's *late day* is its due date, plus the lateness, plus the give or take. Before that day, every outlook counts from the real due date, even if the copy is overdue, and never gives a day before today.
 - **A limit:** from its late day on, nobody can know when a copy will be back. Early has it back today, and typical and late count it as due today, so its dates move on each day. Remove a copy that's lost.
+- While the open book has a print copy that's overdue and has reached its late day, the card warns that its dates count on that copy, whoever is chosen, and the note ends with "A copy is overdue, so it may be later." The card names the most overdue, or the first in the list on a tie. A license never brings the warning, and it changes no date or recommendation.
 - A license is an electronic copy. It needs no picking up, and can come back early but never late. Its "loans left" don't include the one that it's on now.
 - A new print copy has to be delivered, and a new license works at once. Shorter loans only apply to those that haven't begun.
 - Renewals, closed days, suspended holds and licenses that expire by date aren't counted.
@@ -88,6 +89,7 @@ These are proved for every list, date, outlook and what-if, except where a line 
 - The early date is never after the typical one, nor that after the late one, however overdue a copy is.
 - If a print copy that's out now is as late as usual, within the give or take, it's back between its early and late days. That the same goes for every later turn is only tested.
 - A copy's expected return date stays the same from day to day, until that date passes or its late day comes.
+- **A long overdue copy is always found,** in [forecast.stet](site/src/forecast.stet). It's the print copy that's most overdue, or the first of equals, among those that have reached their late day, and its days overdue are exact. If there's none, every print copy that's out is counted from its real due date. That the card and the note warn of the one that's found is only tested.
 
 **The chart,** in [chart.stet](site/src/chart.stet):
 

@@ -16,6 +16,8 @@ cite { font-family: var(--font-heading); font-size: 1.08em; color: var(--foregro
 h2 { margin: 0; font-size: 1.6rem; line-height: 1.2; font-weight: 500; overflow-wrap: anywhere }
 h2 em { font-style: normal; font-weight: 700; color: var(--stamp-red) }
 
+.alert { grid-column: 1 / -1; margin: 0 0 0.35rem; border-inline-start: 4px solid var(--stamp-red) }
+
 .picker { display: grid; grid-template-columns: 1fr 1fr; margin-top: 0.75rem }
 .picker input { grid-column: 1 / -1; width: 100%; accent-color: var(--stamp-red) }
 .picker small { color: var(--muted-foreground) }

@@ -1,6 +1,7 @@
 // The card that answers the question, for any place in the queue.
 import icons { Icon }
 import widgets/toasts
+import ./chart { copy_names }
 import ./desk
 import ./forecast { Outlook, Plan }
 import ./note { note_for }
@@ -32,6 +33,13 @@ pub view Answer() {
         <Icon name={icons.clipboard_copy}/>"Copy a note for this reader"
       </button>
     </div>
+    if desk.now.long_overdue() is some(overdue) {
+      name = copy_names(desk.now.formats(Plan {}))[overdue.at]
+      <p class="alert warning" role="status">
+        "These dates count on {name}, which is {words.days(overdue.days)} overdue. "
+        "Remove it if it's lost."
+      </p>
+    }
   </section>
 }
 

@@ -51,6 +51,47 @@ pub fn Situation.return_day(self, holding: Holding) -> Int {
   if @outlook is :early { 0 } else { days_late }
 }
 
+// A copy's place in the list, and how long ago it was due.
+pub data Overdue { at: Size, days: Int }
+
+// The print copy that's most overdue, if it has reached its late day and so may be lost.
+pub fn Situation.long_overdue(self) -> Overdue? {
+  claim match result {
+    none => every holding in @list.holdings { not @may_be_lost(holding) }
+    some(worst) => worst.at < @list.holdings.size
+      and @may_be_lost(@list.holdings[worst.at])
+      and worst.days == @days_overdue(@list.holdings[worst.at])
+  }
+
+  // No other such copy is more overdue, and any that's as overdue comes later in the list.
+  claim every at, holding in @list.holdings {
+    if result is some(worst) and @may_be_lost(holding) {
+      @days_overdue(holding) < worst.days
+        or (@days_overdue(holding) == worst.days and at >= worst.at)
+    }
+  }
+
+  var worst: Overdue? = none
+  for at, holding in @list.holdings {
+    due = holding.due else continue
+    days = days_until(due, @today)
+    if holding.format is not :print or days < slip(@list.terms, :late, :print) { continue }
+    if days > (worst?.days else 0) { worst = Overdue { at, days } }
+  }
+
+  worst
+}
+
+spec fn Situation.days_overdue(self, holding: Holding) -> Int {
+  if holding.due is some(due) { @today.day_number() - due.day_number() } else { 0 }
+}
+
+spec fn Situation.may_be_lost(self, holding: Holding) -> Bool {
+  holding.format is :print
+    and @days_overdue(holding) > 0
+    and @days_overdue(holding) >= @list.terms.lateness + @list.terms.spread
+}
+
 fn Situation.supply(self, plan: Plan, format: Format, free_on: Int) -> Supply {
   terms = @list.terms
   days_kept = max(loan_days(terms, plan) + slip(terms, @outlook, format), 1)

@@ -8,7 +8,9 @@ import ./words
 pub fn note_for(now: Situation, place: Size) -> Text {
   you = if place < now.list.readers.size { "you're" } else { "you'd be" }
   book = if now.list.title.is_blank() { "this book" } else { "“{now.list.title}”" }
-  "As of {words.date(now.today, 0)}, {you} {words.ordinal(place)} in line for {book}. {prospects(now, place)}"
+  caution = if now.long_overdue() is none { "" } else { " A copy is overdue, so it may be later." }
+  opening = "As of {words.date(now.today, 0)}, {you} {words.ordinal(place)} in line for {book}."
+  "{opening} {prospects(now, place)}{caution}"
 }
 
 fn prospects(now: Situation, place: Size) -> Text {

@@ -75,6 +75,18 @@ pub proof fn an_expected_return_stays_put(now: Situation, later: Situation, hold
   claim later.today.day_number() + later.return_day(holding) == expected
 }
 
+// Unless there's a warning, no print copy is counted as due on any day but its real due date.
+pub proof fn no_due_date_is_moved_without_a_warning(now: Situation, at: Size) {
+  require now.long_overdue() is none
+  require at < now.list.holdings.size and now.list.holdings[at].format is :print
+
+  spec (holding, terms) = (now.list.holdings[at], now.list.terms)
+  spec (today, days_late) = (now.today.day_number(), terms.lateness + now.outlook.lean * terms.spread)
+  claim if holding.due is some(due) {
+    today + now.return_day(holding) == max(due.day_number() + days_late, today)
+  }
+}
+
 // Nobody is told that their turn will never come while the library owns a print copy.
 pub proof fn a_print_copy_reaches_everyone(now: Situation, plan: Plan, lane: Size, place: Size) {
   require lane < now.list.holdings.size and now.list.holdings[lane].format is :print
