@@ -19,10 +19,10 @@ The page opens on an example. Change that, or press **Add a book**.
 
 ### Returns and loans
 
-Each copy in the Copies list has two buttons. A press is saved, is one step for Undo and Redo, and changes no other copy or book. The outlook, the what-if and the chosen reader stay, and the focus stays in that copy's row.
+Each copy in the Copies list has two buttons. A press is saved, is one step for Undo and Redo, and changes no other copy or book. The outlook, the what-if and the chosen reader stay. The focus goes to the pair of buttons, since the one that was pressed is now disabled, and Tab goes on to the other. If that one took the focus, a held or repeated Enter would return and lend the copy down the whole queue.
 
 - **Returned** blanks the due date, and leaves the queue and a license's loans left as they are. It's disabled while the date is blank.
-- **Lend** gives the copy to the first in line, who leaves the queue, and a notice says so. Their name isn't kept. The copy is due today plus the book's loan length, whatever the pickup time, the lateness or the what-if, and a license has one loan fewer. It's disabled while nobody is waiting, while the copy is out, and for a license with no loans left.
+- **Lend** gives the copy to the first in line, who leaves the queue, and a notice says so. Their name isn't kept. The copy is due today plus the book's loan length, whatever the pickup time, the lateness or the what-if, and a license has one loan fewer. It's disabled while nobody is waiting, while the copy is out, and for a license with no loans left. So a print copy needs **Returned** first, however overdue it is. A license returns itself, so it can be lent from its due date on, as the estimates assume.
 
 ### Books
 
@@ -54,8 +54,8 @@ If a saved list can't be read, the page opens on the example, with a notice that
 
 The brief leaves these open, and this is what was decided.
 
-- **Lend is disabled for a copy that's out, and for a license with no loans left.** The ticket only disables it while nobody is waiting, but the brief says that no copy is lent to two people at once, and that no license exceeds its loans. So a print copy needs **Returned** first, however overdue it is. A license returns itself, so it can be lent from its due date on, as the estimates assume.
-- **After a press, the focus is on the pair of buttons,** since the one that was pressed is now disabled. Tab goes on to the other. If that one took the focus, a held or repeated Enter would return and lend the copy down the whole queue.
+- **Enter on a date's calendar button only opens the calendar.** It doesn't enter what has been typed or erased, so erasing a date and picking another is one step for Undo. The calendar's Clear counts at once.
+- **The target's date can't be blank.** If it's erased, Enter or leaving the field brings it back.
 - **The example is untouched only while it's just as this tab showed it,** and is the only book. So the page asks before removing one whose terms or currency have changed, or one that **Show an example** saved before a reload, and **Add a book** keeps it. The budget is no part of the example.
 - **The empty book that's left when the only one is removed is another book,** and so is an example that replaces a blank one. So typed names don't carry over to it, and other tabs are told that theirs has gone.
 - **The question before a removal says "Remove",** where it used to say "Clear", to match its button.
@@ -137,6 +137,14 @@ These are proved for every list, date, outlook and what-if, except where a line 
 - A rule holds whenever its calculation gives an answer. Working out the dates is proved never to hang or crash, given enough memory. The chart's layout, the cards' numbers and the sharing of the budget are proved never to hang. For the rest, that it doesn't hang or crash is only tested.
 - The proofs take Stet's count of the days between two dates on trust.
 
+## Known gaps in the fields
+
+None of these saves a wrong entry.
+
+- After `1 2` is refused, typing `12` over it is refused too, until the field has been left. Readers waiting doesn't have this gap, but the other fields for numbers do.
+- If the down arrow has taken the count below a named reader, and a count that's then typed is refused, leaving the field can take the notice away with it.
+- If a day has been typed and not entered, clicking that same day in the calendar tells the page nothing. It counts on Enter or on leaving the field.
+
 ## What's checked, and not proved
 
 - A saved list is checked each time that it's read. If any book has a number out of range, over 500 readers or a repeated id, or there are over 30 books, the whole text counts as one that can't be read.
@@ -157,6 +165,9 @@ These are proved for every list, date, outlook and what-if, except where a line 
 - That neither **Remove this book** nor **Show an example** replaces saved readers or copies without a yes to a question about that very list, that **Add a book** replaces only an untouched example, and that a removed book's names leave the browser's storage.
 - That each text that can't be read is announced and kept until it's discarded, through random steps in two tabs, and that discarding one takes no good list with it.
 - That only a finished date or count is saved, whatever keys led to it, and that typed names stay in their field until they've joined the queue.
+- That a date or a number that's refused changes nothing, and that one that's accepted is the same in its field and in the saved list. Each kind of field is tried with real keys, after erasures, arrows and refused entries.
+- That a day from the calendar is saved at once, and that Escape saves nothing, whether the mouse, Enter or Space opened it.
+- That Undo goes back through 1,100 random changes, one by one. Its cost was measured by hand: with 30 books of 500 readers, each step keeps about 4 KB, and edits were no slower after 2,400.
 - That the keyboard can reach all that the chart's tooltips say, and that the chosen bar stays in sight.
 - That the Queue, Copies and Loans tabs, and the controls under them, keep their height and can be scrolled to, with long lists and in windows down to 200 pixels high.
 - That the amounts under a card's bars are at least 6 pixels apart, and the waits above them don't overlap.
@@ -171,7 +182,7 @@ It's in site/src, with each file's tests and styles beside it. [site/catalogs/en
 |-|-|
 | Rules | `library` holds the books, `waitlist` is what's entered for one, `forecast` turns that into days, `schedule` lends the copies, `options` compares the changes, `chart` lays out the drawing, `ladder` chooses a card's bars, `standing` counts who misses a target, `sharing` shares the budget, and `order` adds up the result. `promises`, `timetable`, `advice` and `spending` state the rules, and never run. The lemmas are in proofs/ |
 | State | `desk`, and `purse` for the recommendation |
-| Views | `app`, `unread_notice`, `book_bar`, `answer`, `entries` and its three editors, `date_field`, `timeline`, `what_if`, `comparison`, `option_card`, `everyone`, `all_books` and `budget_bar` |
+| Views | `app`, `unread_notice`, `book_bar`, `answer`, `entries` and its three editors, `date_field`, `timeline`, `what_if`, `comparison`, `option_card`, `everyone`, `all_books` and `budget_bar`. `fields` gives a handler its field's element |
 
 It uses Stet's look, icons, dialog, tabs, toasts, tooltips, sortable, data_table and undo. It leaves these:
 
