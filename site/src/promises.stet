@@ -81,7 +81,8 @@ pub proof fn no_due_date_is_moved_without_a_warning(now: Situation, at: Size) {
   require at < now.list.holdings.size and now.list.holdings[at].format is :print
 
   spec (holding, terms) = (now.list.holdings[at], now.list.terms)
-  spec (today, days_late) = (now.today.day_number(), terms.lateness + now.outlook.lean * terms.spread)
+  spec (today, days_late) =
+    (now.today.day_number(), terms.lateness + now.outlook.lean * terms.spread)
   claim if holding.due is some(due) {
     today + now.return_day(holding) == max(due.day_number() + days_late, today)
   }
