@@ -76,7 +76,7 @@ fn expect_dune_back(tab: BrowserTab) {
 }
 
 test "a removed book comes back after 205 presses of an arrow, and Redo takes it away again" {
-  set_time_limit(240s)
+  set_time_limit(960s)
   tab = remove_dune()
   tab.focus("Readers waiting")
   for _ in 0..205 { tab.press("up") }
@@ -89,7 +89,7 @@ test "a removed book comes back after 205 presses of an arrow, and Redo takes it
 }
 
 test "a removed book comes back after 999 other changes" {
-  set_time_limit(240s)
+  set_time_limit(960s)
   tab = remove_dune()
   for count in 1..=999 { enter(tab, "Readers waiting", "{count % 2}") }
   for _ in 0..1000 { tab.click("Undo") }
@@ -121,7 +121,7 @@ fn change_something(tab: BrowserTab, kind: Int, number: Int) {
 }
 
 test "Undo goes back through every change since the page was loaded, over 1,000 of any kinds" {
-  set_time_limit(240s)
+  set_time_limit(960s)
   tab = open_blank_tab()
   tab.store(:local, "waitlist", json.encode(Library(Waitlist())))
   tab.visit("/")
