@@ -36,6 +36,7 @@ test "the note gives the reader's real dates, and not those of a plan" {
     == "As of Mar 1, 2027, you're 14th in line for “The Left Hand of Darkness”. "
       + "We expect a copy to be ready around Jun 7, 2027. Depending on when others return it, "
       + "that could be any time from May 22, 2027 to Jun 23, 2027."
+  expect tab.is_visible("The note is copied, ready to paste into a message.")
 }
 
 test "the note gives no date without a copy, and no range for one that's on the shelf" {

@@ -4,7 +4,7 @@ import json
 import test_tabs { BrowserTab, becomes_true, css, open_blank_tab, open_tab, wait }
 import ./library { Library }
 import ./samples { queue_of }
-import ./steps { enter, is_stored, open_two_books, titles }
+import ./steps { enter, is_stored, notices, open_two_books, press_each, titles }
 import ./waitlist { Waitlist }
 
 with test_tabs
@@ -175,4 +175,16 @@ test "the longest lists are shared in the background, and an outdated answer is 
   tab.click("Copy the order")
   expect becomes_true(2s, () => totals(tab) == ["$7,055", "$0", "15,000", "14,497"])
   expect (tab.copied() else "").ends_with("Total: $7,055")
+}
+
+test "a budget may have a comma between its thousands, and an empty order is just its total" {
+  tab = open_tab("/")
+  tab.focus("Budget")
+  press_each(tab, "1 , 0 0 0 enter")
+  expect notices(tab).is_empty() and totals(tab)[..2] == ["$111", "$889"]
+  enter(tab, "Budget", "0")
+  tab.click("Copy the order")
+  expect tab.copied() == "Total: $0"
+  expect notices(tab).size == 1
+  expect tab.is_visible("The order is copied, ready to paste into a message.")
 }

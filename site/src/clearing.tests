@@ -2,7 +2,7 @@
 import json
 import test_tabs { BrowserTab, css, open_blank_tab, open_tab }
 import ./library { Library }
-import ./steps { is_stored }
+import ./steps { enter, is_stored, waits }
 
 with test_tabs
 
@@ -182,4 +182,15 @@ test "a cleared list's names are gone even if it had a field that this version d
   if each(false, true) { tab.type("Book", "Emma") }
   for button in ["Remove this book", "Remove the book"] { tab.click(button) }
   expect not is_stored(tab, "Pia")
+}
+
+test "an example that's shown again has the library's own terms, and goes without a question" {
+  tab = open_tab("/")
+  tab.click("Loans")
+  enter(tab, "Loan length", "14")
+  for button in ["Remove this book", "Remove the book", "Show an example"] { tab.click(button) }
+  expect tab.value("Loan length") == "14" and tab.has_text(css(".answer h2"), "Nadia")
+  expect waits(tab) == ["in 61 days", "in 77 days", "in 93 days"]
+  tab.click("Remove this book")
+  expect not is_asking(tab) and tab.is_visible("Queue (0)")
 }

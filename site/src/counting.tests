@@ -92,3 +92,20 @@ test "a number in any other field is saved if it's accepted and only then" {
     try_twelve(tab, section, field, lead, strays[rng.below(strays.size)], ending)
   }
 }
+
+test "an arrow counts at once, unless it would drop a named reader" {
+  tab = open_tab("/")
+  tab.focus("Readers waiting")
+  press_each(tab, "down down")
+  expect tab.value("Readers waiting") == "12" and queue(tab).size == 14 and tab.is_disabled("Undo")
+  tab.press("tab")
+  expect queue(tab).size == 12 and queue(tab).last() == "12 Lena"
+  expect waits(tab) == ["in 67 days", "in 83 days", "in 99 days"]
+  tab.click("Undo")
+  expect queue(tab).size == 14 and tab.is_disabled("Undo")
+  tab.focus("Readers waiting")
+  press_each(tab, "up up")
+  expect queue(tab).size == 16 and waits(tab) == ["in 96 days", "in 116 days", "in 136 days"]
+  press_each(tab, "down down down")
+  expect queue(tab).size == 14 and tab.value("Readers waiting") == "13"
+}

@@ -132,3 +132,16 @@ test "an entry that changes nothing leaves nothing to undo" {
   tab.press("enter")
   expect tab.is_disabled("Undo")
 }
+
+test "the spare of a later version's books outlasts any change but a removal" {
+  later = `{"stet_version":2,"books":[{"id":0,"list":{"shelf":"B2","title":"Emma"}}]}`
+  tab = open_tab("/")
+  tab.store(:local, "waitlist", later)
+  for button in ["Add a book", "Undo", "Redo"] {
+    tab.click(button)
+    expect tab.stored(:local, "waitlist.replaced") == later
+  }
+
+  tab.click("Remove this book")
+  expect tab.stored(:local, "waitlist.replaced") is none
+}

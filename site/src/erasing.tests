@@ -94,3 +94,24 @@ test "only what a date field ends on can be saved, whatever it was on the way" {
     }
   }
 }
+
+test "Escape brings back a date that has just been erased, and leaves nothing to enter" {
+  tab = open_copies()
+  tab.focus("Print 1: due back")
+  press_each(tab, "{erasure} escape")
+  expect tab.value("Print 1: due back") == "2027-03-03"
+  tab.press("enter")
+  tab.click("Book")
+  expect tab.texts(css(".state"))[0] == "due in 2 days"
+  expect notices(tab).is_empty() and tab.is_disabled("Undo")
+}
+
+test "a month alone in a blank due date brings one notice, and the copy stays on the shelf" {
+  tab = open_copies()
+  tab.click("Returned Print 1")
+  tab.focus("Print 1: due back")
+  press_each(tab, "0 4 enter")
+  tab.click("Book")
+  expect notices(tab).size == 1 and tab.value("Print 1: due back") == ""
+  expect tab.texts(css(".state"))[0] == "on the shelf"
+}

@@ -140,6 +140,19 @@ test "a copy that's due today brings no warning, even on its late day, until the
   expect warnings(tab) == [warning("Print 1", "1 day")]
 }
 
+test "someone who joins today is warned too, until the lost copy is removed" {
+  tab = open_copies()
+  enter(tab, "Print 1: due back", "2026-12-31")
+  tab.type("Place in line", "14")
+  expect copied_note(tab)
+    == "As of Mar 1, 2027, you'd be 15th in line for “The Left Hand of Darkness”. "
+      + "We expect a copy to be ready around Jun 16, 2027. Depending on when others return it, "
+      + "that could be any time from May 28, 2027 to Jul 6, 2027. {caution}"
+  expect warnings(tab) == [warning("Print 1", "60 days")]
+  tab.click("Remove Print 1")
+  expect warnings(tab).is_empty() and waits(tab) == ["in 140 days", "in 168 days", "in 196 days"]
+}
+
 type Few = Int where 0 <= it <= 3
 type Behind = Int where -1 <= it <= 8
 data Drawn { is_print: Bool, days_overdue: Behind? }

@@ -1,6 +1,7 @@
 // Saved text that can't be read is announced, and stays on the device until it's discarded.
 import random
 import test_tabs { BrowserTab, css, open_blank_tab, open_tab }
+import ./steps { titles }
 
 with test_tabs
 
@@ -138,4 +139,18 @@ test "two notices fit a phone, and a double click discards just one text" {
   expect not tab.overflows_horizontally(css("html"))
   tab.double_click(css(".unread .alert:first-child button", text: "Discard the text"))
   expect stored_texts(tab) == [cut_short]
+}
+
+fn text_with_books(count: Size) -> Text {
+  books = List.filled_by(count, id => "\{\"id\":{id},\"list\":\{\"title\":\"Book {id}\"}}")
+  "\{\"stet_version\":2,\"books\":[{books.join(",")}],\"last_id\":{count - 1}}"
+}
+
+test "a saved text with 30 books is read, and one with 31 can't be" {
+  tab = open_with(text_with_books(30))
+  expect titles(tab).size == 30 and notices(tab) == 0
+  tab.store(:local, "waitlist", text_with_books(31))
+  tab.reload()
+  expect titles(tab) == ["The Left Hand of Darkness"] and notices(tab) == 1
+  expect tab.has_text(css(".unread"), "The saved list couldn't be read.")
 }

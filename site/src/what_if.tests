@@ -66,3 +66,13 @@ test "a change that leaves the reader without a turn says so, and misses the tar
   expect tab.texts(css(".what-if .result")) == ["Nadia: still no turn."]
   expect tab.is_visible("Misses the target")
 }
+
+test "a card's plan is for the chosen reader, and a book's is for the last in line" {
+  tab = open_tab("/")
+  tab.click(css(".bar", text: "8 Hugo"))
+  expect tab.texts(css(".option .amount")) == ["1 more copy", "1 more license", "17-day loans"]
+  tab.click("Show on the chart: 1 more copy")
+  expect tab.texts(css(".what-if .result")) == ["Hugo: Apr 6, 2027, 10 days sooner, for $28."]
+  tab.click("Show on the chart: The Left Hand of Darkness")
+  expect tab.texts(css(".what-if .result")) == ["Nadia: Apr 12, 2027, 56 days sooner, for $111."]
+}
