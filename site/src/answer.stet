@@ -5,6 +5,7 @@ import ./chart { copy_names }
 import ./desk
 import ./forecast { Outlook, Plan }
 import ./note { note_for }
+import ./wall_clock
 import ./words
 
 pub view Answer() {
@@ -77,7 +78,7 @@ view Stamp(outlook: Outlook) {
   <div class="stamp {outlook.name}">
     <dt>{outlook.label}</dt>
     if desk.now.seen_as(outlook).wait(Plan {}, desk.place) is some(days) {
-      <dd class="date">{words.date(desk.today, days)}</dd>
+      <dd class="date">{words.date(wall_clock.today, days)}</dd>
       <dd class="wait">{words.in_days(days)}</dd>
     } else {
       <dd class="date">"No date"</dd>

@@ -4,6 +4,7 @@ import ./desk
 import ./option_card { OptionCard }
 import ./options { cheaper_purchase, compare }
 import ./waitlist { Currency, TargetDays }
+import ./wall_clock
 import ./words
 
 pub view Comparison() {
@@ -50,7 +51,7 @@ view TargetFields() {
       />
       "days,"
     </label>
-    if desk.today.plus_days(desk.goal.days) is some(deadline) {
+    if wall_clock.today.plus_days(desk.goal.days) is some(deadline) {
       <DateField
         caption="or by"
         label="Target date"

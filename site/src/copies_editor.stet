@@ -6,6 +6,7 @@ import ./date_field { DateField }
 import ./desk
 import ./forecast { days_until }
 import ./waitlist { Holding, Waitlist }
+import ./wall_clock
 import ./words
 
 pub view CopiesEditor() {
@@ -115,7 +116,7 @@ view Circulation(holding: Holding, name: Str) {
     <button
       class="small"
       aria-label="Lend {name}"
-      disabled={desk.list.readers.is_empty() or not holding.is_free(desk.today)}
+      disabled={desk.list.readers.is_empty() or not holding.is_free(wall_clock.today)}
       on.click={lend()}
     >
       "Lend"
@@ -126,12 +127,12 @@ view Circulation(holding: Holding, name: Str) {
 // The list is as it was before the loan, while the reader was still in it.
 fn describe_loan(list: Waitlist, id: Int) -> Text {
   at = list.holdings.find_where(holding => holding.id == id) else panic("that copy was lent")
-  due = words.date(desk.today, list.terms.loan_days)
+  due = words.date(wall_clock.today, list.terms.loan_days)
   "{names_of_copies(list)[at]} is lent to {words.name_at(list.readers, 0)}, due {due}."
 }
 
 fn state_of(holding: Holding) -> Text {
-  days = holding.due.map(due => days_until(desk.today, due))
+  days = holding.due.map(due => days_until(wall_clock.today, due))
   if days is some(ahead) and ahead >= 0 { return "due {words.in_days(ahead)}" }
   match (holding.format, days) {
     (:print, some(behind)) => "{words.days(-behind)} overdue"

@@ -1,9 +1,6 @@
-// The page's state: the books, which one is open, today's date, and whose turn is being asked
-// about.
+// The page's state: the books, which one is open, and whose turn is being asked about.
 import json
-import locale
 import storage
-import time { Date }
 import extra/undo { History }
 import widgets/dialog
 import widgets/toasts
@@ -12,6 +9,7 @@ import ./forecast { Outlook, Plan, Situation }
 import ./library { Budget, Library }
 import ./options { Lever, goal_for }
 import ./waitlist { Currency, Waitlist }
+import ./wall_clock
 import ./words
 
 // The slot sets a text aside here if a save drops one of its fields, names and all.
@@ -20,8 +18,7 @@ const spare_key = "waitlist.replaced"
 // A chosen reader stays chosen as the queue moves.
 type Choice = last_in_line | reader(id: Int) | newcomer
 
-var opened_on = read_date()
-pub var today = read_date()
+var opened_on = wall_clock.today
 pub var outlook = Outlook.typical
 var tried = Plan {}
 var choice = Choice.last_in_line
@@ -53,10 +50,10 @@ pub live budget = @kept.budget
 pub live is_example = @saved.found is none
 pub live can_undo = @history.can_undo()
 pub live can_redo = @history.can_redo()
-pub live now = Situation { list: @list, today: @today, outlook: @outlook }
+pub live now = Situation { list: @list, today: wall_clock.today, outlook: @outlook }
 
 pub live situations =
-  @books.map(one => Situation { list: one.list, today: @today, outlook: @outlook })
+  @books.map(one => Situation { list: one.list, today: wall_clock.today, outlook: @outlook })
 
 // The place after the last reader stands for someone who joins today.
 pub live place: Size = match @choice {
@@ -88,8 +85,8 @@ pub fn change(make_change: pure fn(edit Waitlist)) -> ignorable Bool {
 // another tab may have just changed, or none if the copy couldn't be lent.
 pub fn lend(holding_id: Int) -> Waitlist? {
   // The page can be a minute behind at midnight, and a wrong due date would stay wrong.
-  @today = read_date()
-  (id, day) = (@open_id, @today)
+  wall_clock.catch_up()
+  (id, day) = (@open_id, wall_clock.today)
   before = save(all => all.change_book(id, list => list.lend(holding_id, day)))
   if not record_step(before) { return none }
   before.book(id)?.list
@@ -216,7 +213,9 @@ pub fn remove_book() -> Bool { await ask_and_remove(Waitlist(), must_be_alone: f
 pub action show_example() {
   skip if running
 
-  if await ask_and_remove(example(@today), must_be_alone: true) { @untouched_example = @kept }
+  if await ask_and_remove(example(wall_clock.today), must_be_alone: true) {
+    @untouched_example = @kept
+  }
 }
 
 // Nothing else removes a book that anyone has entered. A yes counts only for the list that was in
@@ -271,10 +270,6 @@ pub fn set_outlook(chosen: Outlook) { @outlook = chosen }
 
 pub fn try_out(chosen: Plan) { @tried = chosen }
 
-fn read_date() -> Date {
-  locale.local_date(Clock.now()) else panic("the clock is out of range")
-}
-
 // Each tab remembers its own book. This tab opens another as it removes one, so a book that's
 // missing here was removed elsewhere, unless it could never be saved.
 task follow_the_book {
@@ -293,12 +288,4 @@ task follow_the_book {
   }
 
   _ = Storage.set(:session, "open book", "{@open_id}")
-}
-
-// A desk may leave the page open overnight.
-task follow_the_date {
-  loop {
-    await sleep(1m)
-    if read_date() != @today { @today = read_date() }
-  }
 }

@@ -3,6 +3,7 @@ import fields
 import extra/data_table
 import ./desk
 import ./forecast { Plan }
+import ./wall_clock
 import ./words
 
 // Each wait is in days, or none if the turn never comes.
@@ -64,7 +65,7 @@ pub view Everyone() {
   </section>
 }
 
-fn date(wait: Int?) -> Text { words.date(desk.today, wait else return "No date") }
+fn date(wait: Int?) -> Text { words.date(wall_clock.today, wait else return "No date") }
 
 fn ask_about(place: Size) {
   desk.choose(place)

@@ -5,6 +5,7 @@ import ./forecast { Extra, Plan, loan_days }
 import ./ladder { amount_label, rungs_to_draw, wait_label }
 import ./options { Lever, Option, cost }
 import ./setting { Setting }
+import ./wall_clock
 import ./words
 
 pub view OptionCard(option: Option, is_cheaper: Bool, tallest: Int) {
@@ -45,7 +46,9 @@ view Verdict(option: Option, is_cheaper: Bool) {
         }
         if is_cheaper { <span class="badge success">"Cheaper to buy"</span> }
       </p>
-      <p class="outcome">{words.outcome(desk.today, desk.wait, desk.now.wait(plan, desk.place))}</p>
+      <p class="outcome">
+        {words.outcome(wall_clock.today, desk.wait, desk.now.wait(plan, desk.place))}
+      </p>
       <button
         class="small"
         aria-label="Show on the chart: {amount(option.lever, steps)}"

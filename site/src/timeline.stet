@@ -3,6 +3,7 @@ import icons { Icon }
 import ./chart { Bar, Chart, Lane, Tick }
 import ./desk
 import ./forecast { Outlook }
+import ./wall_clock
 import ./what_if { WhatIf }
 import ./words
 
@@ -66,7 +67,7 @@ view Plot() {
     <div class="corner"></div>
     <div class="axis" style.min-width="{@layout.least_width}px">
       <span class="tick today">"Today"</span>
-      for tick in @layout.ticks(desk.today) {
+      for tick in @layout.ticks(wall_clock.today) {
         <span class="tick" style.left="{across(tick.day)}%">{tick_label(tick)}</span>
       }
     </div>
@@ -74,7 +75,7 @@ view Plot() {
       for at, lane in @layout.lanes key at { <LaneName lane={lane}/> }
     </div>
     <div class="field">
-      for tick in @layout.ticks(desk.today) {
+      for tick in @layout.ticks(wall_clock.today) {
         <div class="rule" style.left="{across(tick.day)}%"></div>
       }
       <Range/>
@@ -98,8 +99,8 @@ view Plot() {
 
 fn tick_label(tick: Tick) -> Text {
   match tick.marks {
-    :week => words.date(desk.today, tick.day, style: :month_and_day)
-    :month => words.date(desk.today, tick.day, style: :short_month)
+    :week => words.date(wall_clock.today, tick.day, style: :month_and_day)
+    :month => words.date(wall_clock.today, tick.day, style: :short_month)
     :year(number) => "{number}"
   }
 }
@@ -138,7 +139,7 @@ view LaneName(lane: Lane) {
 
 view Track(lane: Lane, is_tab_stop: Bool) {
   how = if lane.is_new { "Delivered" } else { "Expected back" }
-  arrival = "{how} {words.date(desk.today, lane.free_on)}"
+  arrival = "{how} {words.date(wall_clock.today, lane.free_on)}"
 
   <div class="track">
     if lane.free_on > 0 {
@@ -164,7 +165,7 @@ view Track(lane: Lane, is_tab_stop: Bool) {
 
 fn story_of(bar: Bar) -> Text {
   name = words.name_at(desk.list.readers, bar.place)
-  (from, to) = (words.date(desk.today, bar.from), words.date(desk.today, bar.to))
+  (from, to) = (words.date(wall_clock.today, bar.from), words.date(wall_clock.today, bar.to))
   "{name} has {@layout.lanes[bar.lane].name} from {from} to {to}"
 }
 

@@ -3,6 +3,7 @@ import icons { Icon }
 import ./desk
 import ./forecast { Extra, Plan, loan_days }
 import ./options { Lever, cost }
+import ./wall_clock
 import ./words
 
 pub view WhatIf() {
@@ -35,7 +36,7 @@ view Result() {
   live price = cost(desk.list.offers, desk.plan)
 
   <span class="result">
-    "{desk.name}: {words.outcome(desk.today, desk.wait, @wait)}"
+    "{desk.name}: {words.outcome(wall_clock.today, desk.wait, @wait)}"
     if @price > 0 { ", for {words.money(@price, desk.currency)}" }
     "."
   </span>
