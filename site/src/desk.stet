@@ -1,5 +1,4 @@
 // The page's state: the books, which one is open, and whose turn is being asked about.
-import json
 import storage
 import extra/undo { History }
 import widgets/dialog
@@ -8,12 +7,11 @@ import ./example { example }
 import ./forecast { Outlook, Plan, Situation }
 import ./library { Budget, Library }
 import ./options { Lever, goal_for }
+import ./storage_keys
+import ./unread
 import ./waitlist { Currency, Waitlist }
 import ./wall_clock
 import ./words
-
-// The slot sets a text aside here if a save drops one of its fields, names and all.
-const spare_key = "waitlist.replaced"
 
 // A chosen reader stays chosen as the queue moves.
 type Choice = last_in_line | reader(id: Int) | newcomer
@@ -31,18 +29,17 @@ var untouched_example = Library(example(@opened_on))
 var history = History<Library>.new(max_steps: Size.max_items())
 
 // Undo would erase what another tab has done, so a change from there ends the history.
-live saved =
-  storage.slot("waitlist", Library(example(@opened_on)), on.outside_change: @history.clear())
-
-// Saved texts that can't be read. Each stays on the device until the person discards it.
-pub var unread = find_unread()
-live other_tabs = storage.watch("waitlist", on.outside_change: @unread = find_unread())
+live saved = storage.slot(
+  storage_keys.library,
+  Library(example(@opened_on)),
+  on.outside_change: @history.clear(),
+)
 
 live kept = @saved.value
 pub live books = @kept.books
 
 // Edits go to the book with this id, so if that has been removed, they change nothing.
-var open_id = Storage.get(:session, "open book")?.to_int() else @books[0].id
+var open_id = Storage.get(:session, storage_keys.open_book)?.to_int() else @books[0].id
 pub live book = @kept.book(@open_id) else @books[0]
 pub live list = @book.list
 pub live currency = @kept.currency
@@ -144,45 +141,19 @@ fn save(make_change: pure fn(edit Library)) -> Library {
 
   // The slot keeps a spare of a list from before there were books. All of that has been carried
   // over, and a reader who is removed later shouldn't stay on the device.
-  if Storage.get(:local, spare_key) is some(text) and not text.contains(`"books":`) {
-    _ = Storage.set(:local, spare_key, none)
+  if Storage.get(:local, storage_keys.spare) is some(text) and not text.contains(`"books":`) {
+    _ = Storage.set(:local, storage_keys.spare, none)
   }
 
   // The save may have come upon a text that this tab hadn't heard of.
-  @unread = find_unread()
+  unread.look_again()
   replaced
 }
 
-// The slot leaves such a text in the list's place until the next save, and then sets it aside as
-// "waitlist.unread", "waitlist.unread.2" and so on.
-fn unread_keys() -> List<Text> {
-  set_aside = Storage.keys(:local).filter(key => key.starts_with("waitlist.unread"))
-  is_unreadable =
-    Storage.get(:local, "waitlist") is some(text) and json.try_decode<Library>(text) is none
-  if is_unreadable { set_aside + ["waitlist"] } else { set_aside }
-}
-
-fn find_unread() -> List<Text> {
-  var texts = List<Text>()
-  for key in unread_keys() {
-    if Storage.get(:local, key) is some(text) and not texts.has(text) { texts.push(text) }
-  }
-
-  texts
-}
-
-// This goes by the text, since another tab may have moved it, and saved a list in its place.
+// While a text was in the library's place, the books on the page were saved nowhere.
 pub fn discard_unread(text: Str) {
-  for key in unread_keys() {
-    if Storage.get(:local, key) != text { continue }
-    shown = copy @saved.found
-    _ = Storage.set(:local, key, none)
-
-    // While the text was in its place, the list on the page was saved nowhere.
-    if key == "waitlist" and shown is some(list) { @saved.set(list) }
-  }
-
-  @unread = find_unread()
+  shown = copy @saved.found
+  if unread.discard(text) and shown is some(all) { @saved.set(all) }
 }
 
 pub fn open_book(id: Int) {
@@ -243,7 +214,7 @@ fn ask_and_remove(successor: Waitlist, must_be_alone: Bool) -> Bool {
     }
   }
 
-  _ = Storage.set(:local, spare_key, none)
+  _ = Storage.set(:local, storage_keys.spare, none)
   open_book(@books[0].id)
   true
 }
@@ -287,5 +258,5 @@ task follow_the_book {
     open_book(@book.id)
   }
 
-  _ = Storage.set(:session, "open book", "{@open_id}")
+  _ = Storage.set(:session, storage_keys.open_book, "{@open_id}")
 }

@@ -1,13 +1,14 @@
 // Says that a saved list couldn't be read, for as long as its text is on the device.
 import ./desk
+import ./unread
 
 pub view UnreadNotices() {
   <div class="unread" tabindex="-1">
-    for at, text in desk.unread key text {
-      which = if desk.unread.size == 1 {
+    for at, text in unread.texts key text {
+      which = if unread.texts.size == 1 {
         "The saved list"
       } else {
-        "Saved list {at + 1} of {desk.unread.size}"
+        "Saved list {at + 1} of {unread.texts.size}"
       }
 
       <div class="alert warning" role="alert">
