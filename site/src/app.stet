@@ -9,6 +9,8 @@ import ./comparison { Comparison }
 import ./desk
 import ./entries { Entries }
 import ./everyone { Everyone }
+import ./history
+import ./saving
 import ./timeline { Timeline }
 import ./unread_notice { UnreadNotices }
 
@@ -38,12 +40,12 @@ view Page() {
 
 view Toolbar() {
   <div class="toolbar">
-    if desk.is_example { <span class="badge">"Example list"</span> }
+    if saving.is_example { <span class="badge">"Example list"</span> }
     <button
       class="ghost icon"
       aria-label="Undo"
       data-tip="Undo"
-      disabled={not desk.can_undo}
+      disabled={not history.can_undo}
       on.click={desk.undo()}
     >
       <Icon name={icons.undo_2}/>
@@ -52,7 +54,7 @@ view Toolbar() {
       class="ghost icon"
       aria-label="Redo"
       data-tip="Redo"
-      disabled={not desk.can_redo}
+      disabled={not history.can_redo}
       on.click={desk.redo()}
     >
       <Icon name={icons.redo_2}/>

@@ -1,14 +1,13 @@
 // The page's state: the books, which one is open, and whose turn is being asked about.
-import storage
-import extra/undo { History }
 import widgets/dialog
 import widgets/toasts
-import ./example { example }
+import ./example
 import ./forecast { Outlook, Plan, Situation }
+import ./history
 import ./library { Budget, Library }
 import ./options { Lever, goal_for }
+import ./saving
 import ./storage_keys
-import ./unread
 import ./waitlist { Currency, Waitlist }
 import ./wall_clock
 import ./words
@@ -16,37 +15,21 @@ import ./words
 // A chosen reader stays chosen as the queue moves.
 type Choice = last_in_line | reader(id: Int) | newcomer
 
-var opened_on = wall_clock.today
 pub var outlook = Outlook.typical
 var tried = Plan {}
 var choice = Choice.last_in_line
 
 // The example as this tab last showed it. Nothing in that was entered by anyone.
-var untouched_example = Library(example(@opened_on))
+var untouched_example = example.at_start
 
-// The question before a removal sets no limit on Undo, so there's none. On a page, the steps share
-// whatever they didn't change, and each takes a few kilobytes.
-var history = History<Library>.new(max_steps: Size.max_items())
-
-// Undo would erase what another tab has done, so a change from there ends the history.
-live saved = storage.slot(
-  storage_keys.library,
-  Library(example(@opened_on)),
-  on.outside_change: @history.clear(),
-)
-
-live kept = @saved.value
-pub live books = @kept.books
+pub live books = saving.library.books
 
 // Edits go to the book with this id, so if that has been removed, they change nothing.
 var open_id = Storage.get(:session, storage_keys.open_book)?.to_int() else @books[0].id
-pub live book = @kept.book(@open_id) else @books[0]
+pub live book = saving.library.book(@open_id) else @books[0]
 pub live list = @book.list
-pub live currency = @kept.currency
-pub live budget = @kept.budget
-pub live is_example = @saved.found is none
-pub live can_undo = @history.can_undo()
-pub live can_redo = @history.can_redo()
+pub live currency = saving.library.currency
+pub live budget = saving.library.budget
 pub live now = Situation { list: @list, today: wall_clock.today, outlook: @outlook }
 
 pub live situations =
@@ -75,7 +58,7 @@ pub live wait = @now.wait(Plan {}, @place)
 // Edits the open book. This returns false if the edit changed nothing.
 pub fn change(make_change: pure fn(edit Waitlist)) -> ignorable Bool {
   id = @open_id
-  take_step(all => all.change_book(id, make_change))
+  history.take_step(all => all.change_book(id, make_change)) is not none
 }
 
 // Lends one of the open book's copies. This returns the list that the loan was made from, which
@@ -84,76 +67,26 @@ pub fn lend(holding_id: Int) -> Waitlist? {
   // The page can be a minute behind at midnight, and a wrong due date would stay wrong.
   wall_clock.catch_up()
   (id, day) = (@open_id, wall_clock.today)
-  before = save(all => all.change_book(id, list => list.lend(holding_id, day)))
-  if not record_step(before) { return none }
+  before = try history.take_step(all => all.change_book(id, list => list.lend(holding_id, day)))
   before.book(id)?.list
 }
 
-pub fn set_currency(chosen: Currency) { take_step(all => all.currency = chosen) }
+pub fn set_currency(chosen: Currency) { history.take_step(all => all.currency = chosen) }
 
-pub fn set_budget(amount: Budget?) { take_step(all => all.budget = amount) }
-
-// Makes an edit that's saved and can be undone.
-fn take_step(make_change: pure fn(edit Library)) -> ignorable Bool {
-  record_step(save(make_change))
-}
-
-// This returns false if nothing has changed, and so there's nothing to undo.
-fn record_step(before: Library) -> Bool {
-  if before == @kept { return false }
-  @history.record(before)
-  true
-}
+pub fn set_budget(amount: Budget?) { history.take_step(all => all.budget = amount) }
 
 pub fn undo() {
-  var version = copy @kept
-  if @history.undo(edit version) { restore(version) }
+  if history.undo() is some(before) { open_changed_book(before) }
 }
 
 pub fn redo() {
-  var version = copy @kept
-  if @history.redo(edit version) { restore(version) }
+  if history.redo() is some(before) { open_changed_book(before) }
 }
 
-fn restore(version: Library) {
-  seen = copy @kept
-  if not save_if_still(seen, all => all.restore(version)) {
-    return toasts.show("Another tab has changed the list, so that step is gone.")
-  }
-
-  // A step changes one book at most. If it takes the open one away, `book` is the first.
-  changed = @books.first_where(one => not seen.books.has(one))?.id else @book.id
+// A step changes one book at most. If it takes the open one away, `book` is the first.
+fn open_changed_book(before: Library) {
+  changed = @books.first_where(one => not before.books.has(one))?.id else @book.id
   if changed != @open_id { open_book(changed) }
-}
-
-// Another tab may have saved a list that this one hasn't heard of yet, and that one has to stay.
-fn save_if_still(seen: Library, make_change: pure fn(edit Library)) -> Bool {
-  save(all => if all == seen { make_change(edit all) }) == seen
-}
-
-// Nothing else changes the library. This returns it as it was before the change.
-fn save(make_change: pure fn(edit Library)) -> Library {
-  replaced = @saved.change(all => {
-    before = copy all
-    make_change(edit all)
-    before
-  })
-
-  // The slot keeps a spare of a list from before there were books. All of that has been carried
-  // over, and a reader who is removed later shouldn't stay on the device.
-  if Storage.get(:local, storage_keys.spare) is some(text) and not text.contains(`"books":`) {
-    _ = Storage.set(:local, storage_keys.spare, none)
-  }
-
-  // The save may have come upon a text that this tab hadn't heard of.
-  unread.look_again()
-  replaced
-}
-
-// While a text was in the library's place, the books on the page were saved nowhere.
-pub fn discard_unread(text: Str) {
-  shown = copy @saved.found
-  if unread.discard(text) and shown is some(all) { @saved.set(all) }
 }
 
 pub fn open_book(id: Int) {
@@ -165,12 +98,13 @@ pub fn open_book(id: Int) {
 // This returns false if there's no room for another.
 pub fn add_book() -> Bool {
   (shown, untouched) = (copy @list, copy @untouched_example)
-  is_added = take_step(all => {
+  before = history.take_step(all => {
     if is_just(all, untouched) { all.remove_book(all.books[0].id) } else { all.add_book(shown) }
   })
 
-  if is_added { open_book(@kept.last_id) }
-  is_added
+  if before is none { return false }
+  open_book(saving.library.last_id)
+  true
 }
 
 // The budget is no part of an example.
@@ -184,8 +118,8 @@ pub fn remove_book() -> Bool { await ask_and_remove(Waitlist(), must_be_alone: f
 pub action show_example() {
   skip if running
 
-  if await ask_and_remove(example(wall_clock.today), must_be_alone: true) {
-    @untouched_example = @kept
+  if await ask_and_remove(example.list_on(wall_clock.today), must_be_alone: true) {
+    @untouched_example = saving.library
   }
 }
 
@@ -195,7 +129,7 @@ fn ask_and_remove(successor: Waitlist, must_be_alone: Bool) -> Bool {
   id = @open_id
   var agreed: Waitlist? = none
   loop {
-    seen = copy @kept
+    seen = copy saving.library
     doomed = seen.book(id)?.list else return false
     if must_be_alone and seen.books.size > 1 { return false }
     is_empty = doomed.readers.is_empty() and doomed.holdings.is_empty()
@@ -208,13 +142,14 @@ fn ask_and_remove(successor: Waitlist, must_be_alone: Bool) -> Bool {
     if not is_cleared {
       if not await ask_to_remove(doomed, is_again: agreed is not none) { return false }
       agreed = doomed
-    } else if save_if_still(seen, all => all.remove_book(id, successor: successor)) {
-      @history.record(seen)
-      break
+    } else {
+      before =
+        history.take_step(all => if all == seen { all.remove_book(id, successor: successor) })
+      if before is not none { break }
     }
   }
 
-  _ = Storage.set(:local, storage_keys.spare, none)
+  saving.wipe_spare()
   open_book(@books[0].id)
   true
 }
@@ -247,7 +182,7 @@ task follow_the_book {
   restart on @open_id, @book.id
 
   if @book.id != @open_id {
-    if @open_id <= @kept.last_id {
+    if @open_id <= saving.library.last_id {
       opened = words.title_at(@books, 0)
       toasts.show(
         "Another tab has removed this tab's book. “{opened}” is open now.",

@@ -1,13 +1,18 @@
 // The list that a first visit opens with, so that there's something to try.
 import time { Date }
+import ./library { Library }
 import ./waitlist { Holding, Reader, Waitlist }
+import ./wall_clock
 
 const names: List<Text> = [
   "Amara", "Ben", "Chloe", "Dev", "Elena", "Farid", "Grace",
   "Hugo", "Ines", "Jonas", "Kofi", "Lena", "Mateo", "Nadia",
 ]
 
-pub fn example(today: Date) -> Waitlist {
+// Its due dates count from the day that the page was opened, and stay put overnight.
+pub var at_start = Library(list_on(wall_clock.today))
+
+pub fn list_on(today: Date) -> Waitlist {
   Waitlist(
     title: "The Left Hand of Darkness",
     readers: List.filled_by(names.size, id => Reader { id, name: names[id] }),

@@ -1,5 +1,5 @@
 // Says that a saved list couldn't be read, for as long as its text is on the device.
-import ./desk
+import ./saving
 import ./unread
 
 pub view UnreadNotices() {
@@ -18,7 +18,7 @@ pub view UnreadNotices() {
         <button on.click={Files.download(Files.from_bytes("unread-list.txt", "text/plain", text))}>
           "Download the text"
         </button>
-        <button on.click={desk.discard_unread(text)}>"Discard the text"</button>
+        <button on.click={saving.discard_unread(text)}>"Discard the text"</button>
       </div>
     }
   </div>
