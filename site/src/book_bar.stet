@@ -3,6 +3,7 @@ import icons { Icon }
 import widgets/toasts
 import ./desk
 import ./library { max_books }
+import ./removal
 import ./words
 
 pub view BookBar() {
@@ -14,7 +15,7 @@ pub view BookBar() {
   action remove_book() {
     skip if running
 
-    if not await desk.remove_book() { return }
+    if not await removal.remove_book() { return }
     toasts.show("The book is removed. Undo brings it back.")
     Window.focus("title")
   }
@@ -34,7 +35,7 @@ pub view BookBar() {
       "Remove this book"
     </button>
     if @is_blank {
-      <button class="ghost" on.click={desk.show_example()}>"Show an example"</button>
+      <button class="ghost" on.click={removal.show_example()}>"Show an example"</button>
     }
     <button class="ghost end" on.click={go_to_all_books()}>
       "All books and the budget"<Icon name={icons.arrow_down}/>

@@ -12,6 +12,16 @@ const names: List<Text> = [
 // Its due dates count from the day that the page was opened, and stay put overnight.
 pub var at_start = Library(list_on(wall_clock.today))
 
+// The example as this tab last showed it. Nothing in that was entered by anyone.
+pub var last_shown = @at_start
+
+pub fn mark_as_shown(all: Library) { @last_shown = all }
+
+// Whether the library is still just the example that was shown. The budget is no part of that.
+pub fn is_untouched(all: Library, shown: Library) -> Bool {
+  all.books == shown.books and all.currency == shown.currency
+}
+
 pub fn list_on(today: Date) -> Waitlist {
   Waitlist(
     title: "The Left Hand of Darkness",
