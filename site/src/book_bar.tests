@@ -1,5 +1,5 @@
 import test_tabs { BrowserTab, css, open_tab }
-import ./steps { enter, is_stored, open_two_books, titles }
+import ./steps { enter, is_stored, open_two_books, saved_text, titles }
 
 with test_tabs
 
@@ -68,7 +68,7 @@ test "an example that has been touched is kept when a book is added" {
 test "an example that another tab has touched is kept, even if this one hasn't heard of that" {
   (stale, other) = (open_tab("/"), open_tab("/", browser: "other"))
   other.click("Remove Ben")
-  stale.store(:local, "waitlist", other.stored(:local, "waitlist"), is_heard: false)
+  stale.store(:local, "waitlist", saved_text(other), is_heard: false)
   stale.click("Add a book")
   expect titles(stale) == ["The Left Hand of Darkness", "Untitled (book 2)"]
 }

@@ -1,10 +1,11 @@
 // By its target's day, a new print copy serves two of Dune's readers and a license three. For Emma,
 // those are one and two.
-import json
-import test_tabs { BrowserTab, becomes_true, css, open_blank_tab, open_tab, wait }
+import test_tabs { BrowserTab, becomes_true, css, open_tab, wait }
 import ./library { Library }
 import ./samples { queue_of }
-import ./steps { enter, is_stored, notices, open_two_books, press_each, titles }
+import ./steps {
+  enter, is_stored, notices, open_library, open_text, open_two_books, press_each, titles,
+}
 import ./waitlist { Waitlist }
 
 with test_tabs
@@ -133,9 +134,7 @@ test "a list that was saved before there were books opens as one, and lends its 
     + `{"id":0,"format":"print","due":"2027-03-03"},{"id":1,"format":"print","due":"2027-03-10"},`
     + `{"id":2,"format":"print","due":"2027-03-18"},`
     + `{"id":3,"format":{"electronic":2},"due":"2027-03-08"}],"offers":{"currency":"eur"}}`
-  tab = open_blank_tab()
-  tab.store(:local, "waitlist", text)
-  tab.visit("/")
+  tab = open_text(text)
   expect titles(tab) == ["The Left Hand of Darkness"]
   expect tab.count(css(".unread .alert, .toast, #notices > *")) == 0
   expect tab.texts(css(".stamp .wait")) == ["in 82 days", "in 98 days", "in 114 days"]
@@ -159,9 +158,7 @@ test "the longest lists are shared in the background, and an outdated answer is 
     library.change_book(id, list => list.resize_queue(500))
   }
 
-  tab = open_blank_tab()
-  tab.store(:local, "waitlist", json.encode(library))
-  tab.visit("/")
+  tab = open_library(library)
   expect becomes_true(2s, () => totals(tab) == ["$210,000", "15,000", "0"])
   expect advice(tab) == List.filled(30, Text("250 print copies | $7,000 | 0"))
 

@@ -2,7 +2,7 @@
 import random
 import test_tabs { BrowserTab, css, wait }
 import ./steps {
-  date_fields, erasure, is_stored, notices, open_copies, press_each, saved_date, waits,
+  date_fields, erasure, is_stored, notices, open_copies, press_each, saved_date, saved_text, waits,
 }
 
 with test_tabs
@@ -86,7 +86,7 @@ fn open_calendar(tab: BrowserTab, field: Str, lead: Str, opener: Opener) {
     :space_on_month => press_and_wait(tab, "space")
   }
 
-  expect soon(() => tab.count(css("input:open")) == 1) and tab.stored(:local, "waitlist") is none
+  expect soon(() => tab.count(css("input:open")) == 1) and saved_text(tab) is none
 }
 
 test "a picked day is saved at once, as one step, whatever was typed and however it was opened" {
@@ -122,7 +122,7 @@ test "Escape saves nothing, whatever was typed and however the calendar was open
 
     // The first Escape only takes back the arrow's step.
     press_and_wait(tab, "down escape escape")
-    expect soon(() => tab.count(css("input:open")) == 0) and tab.stored(:local, "waitlist") is none
+    expect soon(() => tab.count(css("input:open")) == 0) and saved_text(tab) is none
 
     // A date that was typed is still there to be entered.
     typed = tab.value(field)

@@ -1,10 +1,8 @@
 // Returns and loans. The top of app.tests says when the example's copies come free.
-import json
 import random
 import test_tabs { BrowserTab, css, open_blank_tab, open_tab, wait }
 import time { Date }
-import ./library { Library }
-import ./steps { enter, is_stored, open_two_books }
+import ./steps { enter, is_stored, open_list, open_two_books, save_elsewhere, saved_library }
 import ./waitlist { Holding, Reader, Waitlist }
 
 with test_tabs
@@ -199,17 +197,13 @@ test "an entry that's still being typed is saved before the press, and can't ove
   expect tab.value("License 1: loans left") == "8" and states(tab)[3] == "due in 21 days"
 }
 
-fn saved(tab: BrowserTab) -> Library {
-  json.decode_saved<Library>(tab.stored(:local, "waitlist") else panic("the test saves first"))
-}
-
 // Print 2 is on the shelf, and then another tab makes a change that this one doesn't hear of.
 fn open_stale(make_change: pure fn(edit Waitlist)) -> BrowserTab {
   tab = open_copies()
   tab.click("Returned Print 2")
-  var changed = saved(tab)
+  var changed = saved_library(tab)
   changed.change_book(0, make_change)
-  tab.store(:local, "waitlist", json.encode(changed), is_heard: false)
+  save_elsewhere(tab, changed, is_heard: false)
   tab
 }
 
@@ -237,11 +231,11 @@ test "a loan that another tab has made impossible changes nothing, and the page 
     :empty_queue => list.resize_queue(0)
   })
 
-  before = saved(tab)
+  before = saved_library(tab)
   tab.click("Lend Print 2")
   expect tab.is_visible("Print 2 wasn't lent. Another tab may have changed the list.")
   expect tab.count(css(".toast")) == 1
-  expect saved(tab) == before and tab.is_disabled("Undo")
+  expect saved_library(tab) == before and tab.is_disabled("Undo")
 }
 
 // The days count from March 1.
@@ -264,9 +258,7 @@ test "two tabs agree with a plain shelf, through any returns, loans and days" {
     Holding { id: 0, format: :electronic(2) },
   ])
   list.terms.loan_days = 1
-  first = open_blank_tab()
-  first.store(:local, "waitlist", json.encode(Library(list)))
-  first.visit("/")
+  first = open_list(list)
   tabs = [first, open_tab("/")]
   for tab in tabs { tab.click("Copies (2)") }
   var rng = random.new(each(0..4)), day = 0
@@ -296,7 +288,7 @@ test "two tabs agree with a plain shelf, through any returns, loans and days" {
       shelf = before
     }
 
-    expect saved(tab).books[0].list.readers.map(reader => reader.name) == shelf.queue
+    expect saved_library(tab).books[0].list.readers.map(reader => reader.name) == shelf.queue
     for one in tabs {
       for item in shelf.items {
         expect Date.parse(one.value("{item.name}: due back")) == item.due.map(date_on)

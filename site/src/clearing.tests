@@ -1,8 +1,6 @@
 // A list is only cleared once the person has agreed to a question that describes it.
-import json
-import test_tabs { BrowserTab, css, open_blank_tab, open_tab }
-import ./library { Library }
-import ./steps { enter, is_stored, waits }
+import test_tabs { BrowserTab, css, open_tab }
+import ./steps { enter, is_stored, open_text, saved_library, saved_text, waits }
 
 with test_tabs
 
@@ -109,17 +107,9 @@ table Book   | saved: Str                                 | title: Str  | size: 
 
 fn Book.needs_a_question(self) -> Bool { self is not :blank and self is not :title_only }
 
-// With no book, the page opens on the example.
-fn open_book(book: Book?) -> BrowserTab {
-  tab = open_blank_tab()
-  tab.store(:local, "waitlist", book.map(one => Text(one.saved)))
-  tab.visit("/")
-  tab
-}
-
 // The book has to be in the question, and still saved, and is replaced only on a yes.
 fn answer_for(tab: BrowserTab, book: Book, answer: Str) {
-  expect tab.stored(:local, "waitlist") == book.saved
+  expect saved_text(tab) == book.saved
   expect tab.has_text(css("dialog"), "Remove {book.title}?")
   expect tab.has_text(css("dialog"), "It has {book.size}.")
   tab.click(answer)
@@ -127,22 +117,23 @@ fn answer_for(tab: BrowserTab, book: Book, answer: Str) {
 
 fn expect_outcome(tab: BrowserTab, book: Book, is_replaced: Bool, by_example: Bool = false) {
   expect not is_asking(tab)
-  text = tab.stored(:local, "waitlist") else panic("the test saves a list first")
   if not is_replaced {
-    expect text == book.saved and tab.is_disabled("Undo")
+    expect saved_text(tab) == book.saved and tab.is_disabled("Undo")
     return
   }
 
-  list = json.decode_saved<Library>(text).books[0].list
+  list = saved_library(tab).books[0].list
   expect (list.readers.size, list.holdings.size) == if by_example { (14, 4) } else { (0, 0) }
   expect not is_stored(tab, "Emma")
 }
 
 test "no button replaces saved readers or copies unasked, even if this tab hasn't heard of them" {
   set_time_limit(120s)
+
+  // With nothing saved, the page opens on the example.
   shown: Book? = each(none, some(Book.blank), some(Book.title_only))
   (book, answer) = (Book.all[each(1..Book.all.size)], each("Cancel", "Remove the book"))
-  tab = open_book(shown)
+  tab = open_text(shown.map(one => Text(one.saved)))
   tab.store(:local, "waitlist", book.saved, is_heard: each(true, false))
   by_example = tab.is_visible("Show an example")
   tab.click(if by_example { "Show an example" } else { "Remove this book" })
@@ -158,7 +149,7 @@ test "no button replaces saved readers or copies unasked, even if this tab hasn'
 test "a yes counts only for the list in the question, whatever is saved in its place" {
   set_time_limit(120s)
   (book, answer) = (Book.all[each(0..Book.all.size)], each("Cancel", "Remove the book"))
-  tab = open_book(:one_reader)
+  tab = open_text(Book.one_reader.saved)
   tab.click("Remove this book")
   if book != :one_reader {
     tab.store(:local, "waitlist", book.saved, is_heard: each(true, false))
@@ -171,14 +162,8 @@ test "a yes counts only for the list in the question, whatever is saved in its p
 
 // Stet sets aside the text of a list if a save drops one of its fields.
 test "a cleared list's names are gone even if it had a field that this version doesn't know" {
-  tab = open_blank_tab()
   list = `{"shelf":"B2","readers":[{"id":1,"name":"Pia"}]}`
-  tab.store(
-    :local,
-    "waitlist",
-    each(list, `{"stet_version":2,"books":[{"id":0,"list":` + list + "}]}"),
-  )
-  tab.visit("/")
+  tab = open_text(each(list, `{"stet_version":2,"books":[{"id":0,"list":` + list + "}]}"))
   if each(false, true) { tab.type("Book", "Emma") }
   for button in ["Remove this book", "Remove the book"] { tab.click(button) }
   expect not is_stored(tab, "Pia")

@@ -2,7 +2,7 @@
 // nobody typed. Such an entry is refused. These run in Chromium.
 import random
 import test_tabs { BrowserTab, css, open_tab }
-import ./steps { notices, number_fields, press_each, waits }
+import ./steps { notices, number_fields, press_each, saved_text, waits }
 
 with test_tabs
 
@@ -56,12 +56,12 @@ fn try_twelve(tab: BrowserTab, section: Str, field: Str, lead: Str, stray: Str?,
   reopen(tab, section)
   tab.focus(field)
   press_each(tab, lead)
-  before = tab.stored(:local, "waitlist")
+  before = saved_text(tab)
   press_each(tab, if stray is some(key) { "ctrl+a 1 {key} 2" } else { "ctrl+a 1 2" })
-  expect tab.stored(:local, "waitlist") == before
+  expect saved_text(tab) == before
   tab.press(ending)
   expect notices(tab).size == if stray is none { 0 } else { 1 }
-  expect (tab.stored(:local, "waitlist") == before) == (stray is not none)
+  expect (saved_text(tab) == before) == (stray is not none)
 
   // Once it's left, the field shows what's saved.
   tab.click("Book")

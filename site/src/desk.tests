@@ -1,4 +1,5 @@
 import test_tabs { css, open_tab, wait }
+import ./steps { open_text }
 
 with test_tabs
 
@@ -78,22 +79,18 @@ test "Undo brings back a list that this tab only heard of as it was clearing its
 }
 
 test "a saved list that can't be read gives way to the example" {
-  tab = open_tab("/")
-  tab.store(:local, "waitlist", `{"terms":{"loan_days":0}}`)
-  tab.reload()
+  tab = open_text(`{"terms":{"loan_days":0}}`)
   expect tab.count(css(".bar")) == 14
 }
 
 test "a list that an earlier version saved is read as it was" {
-  tab = open_tab("/")
   stored = `{"title":"Emma","readers":[{"id":7,"name":"Pia"},{"id":2,"name":"Quinn"}],`
     + `"holdings":[{"id":7,"format":"print","due":"2027-03-05"},`
     + `{"id":2,"format":{"electronic":3}}],`
     + `"terms":{"loan_days":21,"lateness":3,"spread":4,"pickup_days":2},`
     + `"offers":{"currency":"usd","print_price":28.00,"delivery_days":10,"license_price":55.00,`
     + `"license_loans":26,"shortest_loan":7},"target":{"within":42}}`
-  tab.store(:local, "waitlist", stored)
-  tab.reload()
+  tab = open_text(stored)
   expect tab.texts(css(".bar")) == ["1 Pia", "2 Quinn"]
   expect tab.texts(css(".answer h2")) == ["Quinn can expect a turn in 7 days."]
 }
@@ -103,9 +100,7 @@ test "a saved list in which two readers or two copies share an id can't be read"
     `{"readers":[{"id":1},{"id":2},{"id":1}]}`,
     `{"holdings":[{"id":1,"format":"print"},{"id":1,"format":"print"}]}`,
   )
-  tab = open_tab("/")
-  tab.store(:local, "waitlist", stored)
-  tab.reload()
+  tab = open_text(stored)
   expect tab.count(css(".bar")) == 14
 }
 

@@ -3,7 +3,9 @@
 import random
 import test_tabs { BrowserTab, css }
 import time { Date }
-import ./steps { date_fields, erasure, notices, open_copies, press_each, saved_date, waits }
+import ./steps {
+  date_fields, erasure, notices, open_copies, press_each, saved_date, saved_text, waits,
+}
 
 with test_tabs
 
@@ -68,7 +70,7 @@ test "only what a date field ends on can be saved, whatever it was on the way" {
       expect saved_date(tab, field) == before
       tab.focus(field)
       press_each(tab, "{detours[rng.below(detours.size)]} {month_keys} {day_keys} {year_keys}")
-      expect tab.stored(:local, "waitlist") is none
+      expect saved_text(tab) is none
       finish(tab, if rng.below(2) == 0 { "enter" } else { "leave" })
 
       // A blank puts a copy on the shelf, but there's always a target.
@@ -84,7 +86,7 @@ test "only what a date field ends on can be saved, whatever it was on the way" {
       expect notices(tab).size == if after == before and not is_blank { 1 } else { 0 }
       expect tab.value(field) == after
       if after == before {
-        expect tab.stored(:local, "waitlist") is none and tab.is_disabled("Undo")
+        expect saved_text(tab) is none and tab.is_disabled("Undo")
       } else {
         tab.click("Undo")
         expect tab.value(field) == before and tab.is_disabled("Undo")

@@ -2,9 +2,9 @@
 // whether or not it has heard of that one.
 import json
 import random
-import test_tabs { BrowserTab, css, open_blank_tab, open_tab }
+import test_tabs { BrowserTab, css, open_tab }
 import ./library { Library }
-import ./steps { enter, titles }
+import ./steps { enter, open_list, save_elsewhere, saved_library, titles }
 import ./waitlist { Waitlist }
 
 with test_tabs
@@ -12,15 +12,8 @@ with test_tabs
 type Step = retitle | undo | redo | save_elsewhere(is_heard: Bool)
 type Steps = List<Step> where it.size <= 10
 
-fn saved(tab: BrowserTab) -> Library {
-  text = tab.stored(:local, "waitlist") else panic("the test saves a list first")
-  json.decode_saved<Library>(text)
-}
-
 test "Undo and Redo move through this tab's changes, and never erase another's" (steps: Steps) {
-  tab = open_blank_tab()
-  tab.store(:local, "waitlist", json.encode(Library(Waitlist())))
-  tab.visit("/")
+  tab = open_list(Waitlist())
   var title = "", earlier = List<Text>(), later = List<Text>()
   for at, step in steps {
     match step {
@@ -42,16 +35,11 @@ test "Undo and Redo move through this tab's changes, and never erase another's" 
         title = "Elsewhere {at}"
         earlier.clear()
         later.clear()
-        tab.store(
-          :local,
-          "waitlist",
-          json.encode(Library(Waitlist(title: title))),
-          is_heard: is_heard,
-        )
+        save_elsewhere(tab, Library(Waitlist(title: title)), is_heard)
       }
     }
 
-    expect saved(tab).books[0].list.title == title
+    expect saved_library(tab).books[0].list.title == title
   }
 }
 
@@ -98,7 +86,7 @@ test "a removed book comes back after 999 other changes" {
 
 // All that's saved, apart from which ids have been used.
 fn contents(tab: BrowserTab) -> Text {
-  library = saved(tab)
+  library = saved_library(tab)
   books = library.books.map(book => {
     "{book.id} {book.list.title} {json.encode(book.list.readers)} {json.encode(book.list.target)}"
   })
@@ -122,9 +110,7 @@ fn change_something(tab: BrowserTab, kind: Int, number: Int) {
 
 test "Undo goes back through every change since the page was loaded, over 1,000 of any kinds" {
   set_time_limit(960s)
-  tab = open_blank_tab()
-  tab.store(:local, "waitlist", json.encode(Library(Waitlist())))
-  tab.visit("/")
+  tab = open_list(Waitlist())
   var rng = random.new(1), versions: List<Text> = [contents(tab)]
   while versions.size <= 1100 {
     change_something(tab, rng.below(6), versions.size)

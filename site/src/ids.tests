@@ -1,8 +1,7 @@
 // The open book, the chosen reader, and each row's buttons and fields, go by id. Any tab may still
 // be holding an id whose book, reader or copy has left, so it must never come to mean another.
-import json
-import test_tabs { BrowserTab, css, open_blank_tab, open_tab }
-import ./library { Library }
+import test_tabs { BrowserTab, css, open_tab }
+import ./steps { open_text, saved_library }
 
 with test_tabs
 
@@ -27,8 +26,7 @@ const small_list = `{"readers":[{"id":0},{"id":1}],"holdings":[{"id":0,"format":
 
 // Each book numbers its own readers and copies.
 fn saved_ids(tab: BrowserTab) -> List<Text> {
-  text = tab.stored(:local, "waitlist") else panic("the test saves a list first")
-  json.decode_saved<Library>(text).books.flat_map(book => {
+  saved_library(tab).books.flat_map(book => {
     book.list.readers.map(reader => "book {book.id}, reader {reader.id}")
       + book.list.holdings.map(holding => "book {book.id}, copy {holding.id}")
       + ["book {book.id}"]
@@ -66,9 +64,7 @@ fn take_step(tab: BrowserTab, step: Step) {
 
 test "no id is given out twice, whatever two tabs do to the books" (turns: Turns) {
   set_time_limit(120s)
-  first = open_blank_tab()
-  first.store(:local, "waitlist", small_list)
-  first.visit("/")
+  first = open_text(small_list)
   second = open_tab("/")
   var given_out = Set.of(saved_ids(first))
   for turn in turns {

@@ -1,19 +1,11 @@
 // What has to hold of the page's layout, whatever the window and the list. These run in Chromium.
-import json
-import test_tabs { BrowserTab, css, open_blank_tab }
+import test_tabs { BrowserTab, css }
 import time { Date }
-import ./library { Library }
 import ./samples { queue_of }
+import ./steps { open_list }
 import ./waitlist { Format, Holding, QueueSize, Target, Terms, Waitlist }
 
 with test_tabs
-
-fn open_list(list: Waitlist) -> BrowserTab {
-  tab = open_blank_tab()
-  tab.store(:local, "waitlist", json.encode(Library(list)))
-  tab.visit("/")
-  tab
-}
 
 // Every third copy is a license, whose row has one more field.
 fn list_of(

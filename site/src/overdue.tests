@@ -1,10 +1,9 @@
 // What the page says of an overdue print copy. A test's clock starts on March 1, 2027.
-import json
-import test_tabs { BrowserTab, css, open_blank_tab, open_tab, wait }
+import test_tabs { BrowserTab, css, open_tab, wait }
 import time { Date }
 import ./library { Library }
 import ./samples { queue_of }
-import ./steps { enter, open_copies, waits }
+import ./steps { enter, open_copies, open_library, waits }
 import ./waitlist { Holding, Terms, Waitlist }
 
 with test_tabs
@@ -189,9 +188,7 @@ test "the card and the note warn just when the open book's dates rest on a long 
   )
   var library = Library(list)
   library.add_book(list)
-  tab = open_blank_tab()
-  tab.store(:local, "waitlist", json.encode(library))
-  tab.visit("/")
+  tab = open_library(library)
   if not shelf.is_empty() {
     tab.click(["Early", "Typical", "Late", "One more license"][button])
   }

@@ -1,8 +1,8 @@
 // The top of app.tests says when the example's copies come free.
-import json
-import test_tabs { css, open_blank_tab, open_tab }
+import test_tabs { css, open_tab }
 import ./library { Library }
 import ./samples { queue_of }
+import ./steps { open_text, save_elsewhere, saved_text }
 import ./waitlist { Waitlist }
 
 with test_tabs
@@ -108,8 +108,8 @@ test "a typed name is in the queue or still in its field, whatever comes before 
     }
     :other_tab => open_tab("/").click("Remove Dev")
     :queue_filled_elsewhere => {
-      full = json.encode(Library(Waitlist(readers: queue_of(max_readers))))
-      tab.store(:local, "waitlist", full, is_heard: false)
+      full = Library(Waitlist(readers: queue_of(max_readers)))
+      save_elsewhere(tab, full, is_heard: false)
     }
   }
 
@@ -135,9 +135,7 @@ fn shown_name(queue: [Person], place: Size) -> Text {
 }
 
 test "the queue and the chosen reader agree with a plain list, through any edits" (edits: Edits) {
-  tab = open_blank_tab()
-  tab.store(:local, "waitlist", two_readers)
-  tab.visit("/")
+  tab = open_text(two_readers)
   var queue: List<Person> = [Person { number: 0, name: "Amara" }, Person { number: 1, name: "Ben" }]
   var earlier = List<List<Person>>(), later = List<List<Person>>(), chosen: Int? = none
   for at, step in edits {
@@ -254,7 +252,7 @@ test "a tab that has missed a new list doesn't remove one of its readers for one
   other.click("Remove this book")
   other.paste("Names to add", "Pia\nQuinn")
   other.press("enter")
-  stale.store(:local, "waitlist", other.stored(:local, "waitlist"), is_heard: false)
+  stale.store(:local, "waitlist", saved_text(other), is_heard: false)
   stale.click("Remove Ben")
   expect stale.texts(css(".everyone tbody button")) == ["Pia", "Quinn"]
 }

@@ -1,5 +1,8 @@
 // Steps that several files of page tests share.
-import test_tabs { BrowserTab, css, open_tab }
+import json
+import test_tabs { BrowserTab, css, open_blank_tab, open_tab }
+import ./library { Library }
+import ./waitlist { Waitlist }
 
 const beside_the_results: List<Text> = [
   "Target in days", "Price of a copy", "Delivery takes",
@@ -23,6 +26,29 @@ pub const date_fields: List<(Text, Text)> = [
 
 // These keys erase a date's month, its day and its year, and go back to the month.
 pub const erasure = "backspace right backspace right backspace left left"
+
+// Opens the page on a device that has this text saved, or nothing.
+pub fn open_text(text: Str?) -> BrowserTab {
+  tab = open_blank_tab()
+  tab.store(:local, "waitlist", text)
+  tab.visit("/")
+  tab
+}
+
+pub fn open_library(library: Library) -> BrowserTab { open_text(json.encode(library)) }
+
+pub fn open_list(list: Waitlist) -> BrowserTab { open_library(Library(list)) }
+
+pub fn saved_text(tab: BrowserTab) -> Text? { tab.stored(:local, "waitlist") }
+
+pub fn saved_library(tab: BrowserTab) -> Library {
+  json.decode_saved<Library>(saved_text(tab) else panic("the test saves a list first"))
+}
+
+// Another tab saves this library, and this one may not hear of it.
+pub fn save_elsewhere(tab: BrowserTab, library: Library, is_heard: Bool) {
+  tab.store(:local, "waitlist", json.encode(library), is_heard: is_heard)
+}
 
 pub fn enter(tab: BrowserTab, field: Str, text: Str) {
   tab.type(field, text)

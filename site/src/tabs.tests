@@ -1,18 +1,15 @@
 // Each tab stays on its own book, and nothing that's done to one book reaches another.
-import json
 import random
-import test_tabs { BrowserTab, css, open_blank_tab, open_tab }
+import test_tabs { BrowserTab, css, open_tab }
 import ./library { Library }
-import ./steps { enter, is_stored, open_two_books, titles }
+import ./steps {
+  enter, is_stored, open_library, open_two_books, save_elsewhere, saved_library, titles,
+}
 import ./waitlist { Holding, Reader, Waitlist }
 
 with test_tabs
 
 const removal_notice = "Another tab has removed this tab's book. “Dune” is open now."
-
-fn saved(tab: BrowserTab) -> Library {
-  json.decode_saved<Library>(tab.stored(:local, "waitlist") else panic("the test saves first"))
-}
 
 fn remove_open_book(tab: BrowserTab) {
   tab.click("Remove this book")
@@ -68,9 +65,7 @@ fn twins() -> Library {
 }
 
 fn open_emma() -> BrowserTab {
-  tab = open_blank_tab()
-  tab.store(:local, "waitlist", json.encode(twins()))
-  tab.visit("/")
+  tab = open_library(twins())
   tab.type("Open book", "Emma")
   tab
 }
@@ -78,7 +73,7 @@ fn open_emma() -> BrowserTab {
 fn remove_emma_elsewhere(tab: BrowserTab, is_heard: Bool) -> Library {
   var rest = twins()
   rest.remove_book(1)
-  tab.store(:local, "waitlist", json.encode(rest), is_heard: is_heard)
+  save_elsewhere(tab, rest, is_heard)
   rest
 }
 
@@ -104,9 +99,9 @@ test "no field's unfinished entry lands in another book, whether or not the remo
   tab.press_in(field, key)
   rest = remove_emma_elsewhere(tab, is_heard)
   tab.press(ending)
-  expect saved(tab) == rest
+  expect saved_library(tab) == rest
   tab.reload()
-  expect saved(tab) == rest and tab.value("Book") == "Dune"
+  expect saved_library(tab) == rest and tab.value("Book") == "Dune"
 }
 
 test "a yes to removing a book that has gone meanwhile removes no other" {
@@ -114,7 +109,9 @@ test "a yes to removing a book that has gone meanwhile removes no other" {
   tab.click("Remove this book")
   rest = remove_emma_elsewhere(tab, each(true, false))
   tab.click("Remove the book")
-  expect saved(tab) == rest and tab.is_visible(removal_notice) and tab.count(css("dialog")) == 0
+  expect saved_library(tab) == rest
+    and tab.is_visible(removal_notice)
+    and tab.count(css("dialog")) == 0
 }
 
 test "a change to another book neither repeats the question nor is lost" {
@@ -122,7 +119,7 @@ test "a change to another book neither repeats the question nor is lost" {
   tab.click("Remove this book")
   var changed = twins()
   changed.change_book(0, list => list.title = "Ulysses")
-  tab.store(:local, "waitlist", json.encode(changed), is_heard: each(true, false))
+  save_elsewhere(tab, changed, is_heard: each(true, false))
   tab.click("Remove the book")
   expect titles(tab) == ["Ulysses"] and tab.count(css("dialog, .toast[data-kind=warning]")) == 0
 }
@@ -130,11 +127,11 @@ test "a change to another book neither repeats the question nor is lost" {
 test "the example isn't shown if another tab has added a book" {
   tab = open_tab("/")
   tab.click("Remove this book")
-  var two = saved(tab)
+  var two = saved_library(tab)
   two.add_book(Waitlist())
-  tab.store(:local, "waitlist", json.encode(two), is_heard: false)
+  save_elsewhere(tab, two, is_heard: false)
   tab.click("Show an example")
-  expect saved(tab) == two and titles(tab).size == 2
+  expect saved_library(tab) == two and titles(tab).size == 2
 }
 
 type Step = add | remove | switch | grow | undo | redo | reload
@@ -196,7 +193,7 @@ test "two tabs agree with a plain list of books, through any steps" {
     before = copy books
     take_step(tabs[side], Step.all[rng.below(Step.all.size)], round, edit seats[side], edit books)
     if books != before { seats[1 - side] = Seat { open: seats[1 - side].open } }
-    expect saved(tabs[0]).books.map(book => Int(book.list.readers.size))
+    expect saved_library(tabs[0]).books.map(book => Int(book.list.readers.size))
       == books.map(book => book.readers)
     for which, tab in tabs {
       at = books.find_where(book => book.number == seats[which].open) else 0

@@ -1,18 +1,11 @@
 // Saved text that can't be read is announced, and stays on the device until it's discarded.
 import random
-import test_tabs { BrowserTab, css, open_blank_tab, open_tab }
-import ./steps { titles }
+import test_tabs { BrowserTab, css, open_tab }
+import ./steps { open_text, saved_text, titles }
 
 with test_tabs
 
 const cut_short = `{"title":"Dune","readers":[`
-
-fn open_with(text: Str) -> BrowserTab {
-  tab = open_blank_tab()
-  tab.store(:local, "waitlist", text)
-  tab.visit("/")
-  tab
-}
 
 fn notices(tab: BrowserTab) -> Int { tab.count(css(".unread .alert")) }
 
@@ -21,7 +14,7 @@ fn stored_texts(tab: BrowserTab) -> List<Text> {
 }
 
 test "a saved list that can't be read has a notice, through edits and reloads, until it's discarded" {
-  tab = open_with(cut_short)
+  tab = open_text(cut_short)
   expect tab.is_visible("Example list") and tab.is_visible("Queue (14)")
   expect notices(tab) == 1 and tab.has_text(css(".unread"), "The saved list couldn't be read.")
   tab.type("Names to add", "Pia")
@@ -52,7 +45,7 @@ test "any text that can't be read is offered exactly as it was, and discarding i
     `{"terms":{"loan_days":0}}`,
     `{"readers":[{"id":1},{"id":1}]}`,
   )
-  tab = open_with(text)
+  tab = open_text(text)
   step = each("Loans", "Remove Ben", "Remove this book")
   tab.click(step)
   tab.click("Download the text")
@@ -67,14 +60,14 @@ type Step = spoil | spoil_unheard | retitle | reload | discard_first | discard_i
 // A text that this tab hasn't heard of may go unannounced, but only until it next saves or loads.
 test "each unread text is kept and announced until it's discarded, whatever comes between" {
   set_time_limit(120s)
-  tab = open_with(`{"title":"Emma"}`)
+  tab = open_text(`{"title":"Emma"}`)
   var rng = random.new(each(0..12)), kept = List<Text>(), is_up_to_date = true
   for at in 10..35 {
     step = Step.all[rng.below(Step.all.size)]
     match step {
       :spoil | :spoil_unheard => {
         // Whatever was in the list's place is written over, by something other than this page.
-        written_over = tab.stored(:local, "waitlist")
+        written_over = saved_text(tab)
         kept.retain(text => text != written_over)
         kept.push("Spoiled {at}")
         is_up_to_date = step is :spoil
@@ -110,7 +103,7 @@ test "each unread text is kept and announced until it's discarded, whatever come
 }
 
 test "discarding a text doesn't take a list that another tab has saved in its place" {
-  tab = open_with(cut_short)
+  tab = open_text(cut_short)
   emma = `{"title":"Emma"}`
   tab.store(:local, "waitlist.unread", cut_short, is_heard: false)
   tab.store(:local, "waitlist", emma, is_heard: false)
@@ -120,7 +113,7 @@ test "discarding a text doesn't take a list that another tab has saved in its pl
 
 test "discarding a text keeps the list on the page, even if that couldn't be saved beside it" {
   is_full = each(true, false)
-  tab = if is_full { open_with(cut_short) } else { open_tab("/") }
+  tab = if is_full { open_text(cut_short) } else { open_tab("/") }
   tab.set_storage_full(is_full)
   tab.click("Remove Ben")
   tab.set_storage_full(false)
@@ -131,7 +124,7 @@ test "discarding a text keeps the list on the page, even if that couldn't be sav
 }
 
 test "two notices fit a phone, and a double click discards just one text" {
-  tab = open_with(cut_short)
+  tab = open_text(cut_short)
   tab.store(:local, "waitlist.unread", "An older text")
   tab.resize(320, 700)
   expect tab.texts(css(".unread b"))
@@ -147,7 +140,7 @@ fn text_with_books(count: Size) -> Text {
 }
 
 test "a saved text with 30 books is read, and one with 31 can't be" {
-  tab = open_with(text_with_books(30))
+  tab = open_text(text_with_books(30))
   expect titles(tab).size == 30 and notices(tab) == 0
   tab.store(:local, "waitlist", text_with_books(31))
   tab.reload()
