@@ -1,6 +1,7 @@
 // A test's clock starts on March 1, 2027. On the typical outlook, the example's print copies come
 // free on days 5, 12 and 20, and then every 26 days. Its license is free on days 7 and 28.
 import test_tabs { css, open_tab, wait }
+import ./steps { enter, waits }
 
 with test_tabs
 
@@ -9,14 +10,14 @@ test "the page opens on the last reader of the example" {
   expect tab.texts(css(".answer .eyebrow")) == ["14th in line for The Left Hand of Darkness"]
   expect tab.texts(css(".answer h2")) == ["Nadia can expect a turn in 98 days."]
   expect tab.texts(css(".stamp .date")) == ["May 22, 2027", "Jun 7, 2027", "Jun 23, 2027"]
-  expect tab.texts(css(".stamp .wait")) == ["in 82 days", "in 98 days", "in 114 days"]
+  expect waits(tab) == ["in 82 days", "in 98 days", "in 114 days"]
 }
 
 test "the slider reaches every place, and one more for a reader who joins today" {
   tab = open_tab("/")
   tab.type("Place in line", "0")
   expect tab.texts(css(".answer h2")) == ["Amara can expect a turn in 5 days."]
-  expect tab.texts(css(".stamp .wait")) == ["tomorrow", "in 5 days", "in 7 days"]
+  expect waits(tab) == ["tomorrow", "in 5 days", "in 7 days"]
   tab.type("Place in line", "14")
   expect tab.texts(css(".answer h2")) == ["A new reader can expect a turn in 109 days."]
 }
@@ -64,8 +65,7 @@ test "the page fits a phone, with each section open" {
 test "the longest queue is answered too" {
   set_time_limit(120s)
   tab = open_tab("/")
-  tab.type("Readers waiting", "500")
-  tab.press("enter")
+  enter(tab, "Readers waiting", "500")
 
   // The license serves two readers, so the last has the 166th turn of Print 3.
   expect tab.texts(css(".answer h2")) == ["Reader 500 can expect a turn in 4,310 days."]
@@ -83,7 +83,6 @@ test "nothing that a person does at random breaks the page" {
 test "a reader who goes by an e-mail address doesn't make the page too wide for a phone" {
   tab = open_tab("/")
   tab.resize(320, 700)
-  tab.type("Name of the 14th reader", "nadia.wojciechowska.vanderberg@students.example.edu")
-  tab.press("enter")
+  enter(tab, "Name of the 14th reader", "nadia.wojciechowska.vanderberg@students.example.edu")
   expect not tab.overflows_horizontally(css("html"))
 }

@@ -1,9 +1,7 @@
-import test_tabs { BrowserTab, css, open_tab }
-import ./steps { enter, is_stored, open_two_books, saved_text, titles }
+import test_tabs { css, open_tab }
+import ./steps { enter, is_stored, open_two_books, saved_text, titles, waits }
 
 with test_tabs
-
-fn waits(tab: BrowserTab) -> List<Text> { tab.texts(css(".stamp .wait")) }
 
 test "a new book is empty, with the open book's terms, prices and target" {
   tab = open_two_books()

@@ -4,7 +4,7 @@ import test_tabs { BrowserTab, becomes_true, css, open_tab, wait }
 import ./library { Library }
 import ./samples { queue_of }
 import ./steps {
-  enter, is_stored, notices, open_library, open_text, open_two_books, press_each, titles,
+  enter, is_stored, notices, open_library, open_text, open_two_books, press_each, titles, waits,
 }
 import ./waitlist { Waitlist }
 
@@ -94,7 +94,7 @@ test "a row's purchases can be shown on the chart, and the order can be copied" 
     == "Dune: 2 print copies and 1 license, $111\nEmma: 1 print copy, $30\nTotal: $141"
   tab.type("Open book", "Emma")
   expect tab.texts(css(".stepper span")) == ["+0 print", "+0 licenses", "21-day loans"]
-  expect tab.texts(css(".stamp .wait")) == ["in 110 days", "in 130 days", "in 150 days"]
+  expect waits(tab) == ["in 110 days", "in 130 days", "in 150 days"]
   enter(tab, "Budget", "55")
   tab.click("Copy the order")
   expect tab.copied() == "Dune: 1 license, $55\nTotal: $55"
@@ -137,7 +137,7 @@ test "a list that was saved before there were books opens as one, and lends its 
   tab = open_text(text)
   expect titles(tab) == ["The Left Hand of Darkness"]
   expect tab.count(css(".unread .alert, .toast, #notices > *")) == 0
-  expect tab.texts(css(".stamp .wait")) == ["in 82 days", "in 98 days", "in 114 days"]
+  expect waits(tab) == ["in 82 days", "in 98 days", "in 114 days"]
   expect tab.value("Budget") == "" and totals(tab)[0] == "€111"
   tab.click("Add a book")
   tab.type("Prices are in", "GBP")

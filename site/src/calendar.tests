@@ -2,7 +2,8 @@
 import random
 import test_tabs { BrowserTab, css, wait }
 import ./steps {
-  date_fields, erasure, is_stored, notices, open_copies, press_each, saved_date, saved_text, waits,
+  date_fields, erasure, is_stored, notices, open_copies_for_amara, press_each, saved_date,
+  saved_text, states, waits,
 }
 
 with test_tabs
@@ -28,12 +29,10 @@ fn soon(condition: fn() -> Bool) -> Bool {
   false
 }
 
-fn comes_to_say(tab: BrowserTab, state: Str) -> Bool {
-  soon(() => tab.texts(css(".state"))[0] == state)
-}
+fn comes_to_say(tab: BrowserTab, state: Str) -> Bool { soon(() => states(tab)[0] == state) }
 
 test "a day from a calendar that the keyboard opened counts with no further key" {
-  tab = open_copies()
+  tab = open_copies_for_amara()
   tab.focus("Print 1: due back")
   press_and_wait(tab, "{to_the_button} {each("enter", "space")}")
   tab.press("down")
@@ -45,7 +44,7 @@ test "a day from a calendar that the keyboard opened counts with no further key"
 }
 
 test "the target's date takes such a day too" {
-  tab = open_copies()
+  tab = open_copies_for_amara()
   tab.focus("Target date")
   press_and_wait(tab, "{to_the_button} enter")
   tab.press("down")
@@ -55,7 +54,7 @@ test "the target's date takes such a day too" {
 }
 
 test "Escape in the calendar leaves the date as it was" {
-  tab = open_copies()
+  tab = open_copies_for_amara()
   tab.focus("Print 1: due back")
   press_and_wait(tab, "{to_the_button} enter")
   press_and_wait(tab, "down escape")
@@ -92,7 +91,7 @@ fn open_calendar(tab: BrowserTab, field: Str, lead: Str, opener: Opener) {
 test "a picked day is saved at once, as one step, whatever was typed and however it was opened" {
   set_time_limit(120s)
   at = each(0..Opener.all.size)
-  tab = open_copies()
+  tab = open_copies_for_amara()
   var rng = random.new(at)
   for round, lead in leads {
     (field, before) = date_fields[(at + round) % date_fields.size]
@@ -115,7 +114,7 @@ test "a picked day is saved at once, as one step, whatever was typed and however
 test "Escape saves nothing, whatever was typed and however the calendar was opened" {
   set_time_limit(120s)
   at = each(0..Opener.all.size)
-  tab = open_copies()
+  tab = open_copies_for_amara()
   for round, lead in leads {
     (field, before) = date_fields[(at + round) % date_fields.size]
     open_calendar(tab, field, lead, Opener.all[at])
@@ -132,7 +131,7 @@ test "Escape saves nothing, whatever was typed and however the calendar was open
 }
 
 test "a typed day counts once it's picked, and the calendar's Clear counts at once" {
-  tab = open_copies()
+  tab = open_copies_for_amara()
   open_calendar(tab, "Print 1: due back", "up", :space_on_month)
   press_and_wait(tab, "enter")
   expect comes_to_say(tab, "due in 33 days")

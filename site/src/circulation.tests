@@ -2,22 +2,17 @@
 import random
 import test_tabs { BrowserTab, css, open_blank_tab, open_tab, wait }
 import time { Date }
-import ./steps { enter, is_stored, open_list, open_two_books, save_elsewhere, saved_library }
+import ./steps {
+  bars, enter, is_stored, open_copies, open_list, open_two_books, press_each, save_elsewhere,
+  saved_library, states, waits,
+}
 import ./waitlist { Holding, Reader, Waitlist }
 
 with test_tabs
 
-fn open_copies() -> BrowserTab {
-  tab = open_tab("/")
-  tab.click("Copies (4)")
-  tab
-}
-
-fn states(tab: BrowserTab) -> List<Text> { tab.texts(css(".state")) }
-
 fn waits_at(tab: BrowserTab, place: Size) -> List<Text> {
   tab.type("Place in line", "{place}")
-  tab.texts(css(".stamp .wait"))
+  waits(tab)
 }
 
 fn pass_on(tab: BrowserTab, name: Str) {
@@ -57,7 +52,7 @@ test "a loan takes the first in line, and the rest move up" {
   tab = open_copies()
   pass_on(tab, "Print 1")
   expect tab.is_visible("Print 1 is lent to Amara, due Mar 22, 2027.")
-  expect tab.is_visible("Queue (13)") and tab.texts(css(".bar")).has("1 Ben")
+  expect tab.is_visible("Queue (13)") and bars(tab).has("1 Ben")
   expect waits_at(tab, 0) == ["in 6 days", "in 7 days", "in 7 days"]
   expect is_chosen(tab, "1st", "Ben")
   expect waits_at(tab, 12) == ["in 82 days", "in 98 days", "in 114 days"]
@@ -69,7 +64,7 @@ test "each press is one step, and the reader's name isn't kept" {
   tab = open_copies()
   pass_on(tab, "Print 1")
   tab.click("Undo")
-  expect tab.is_visible("Queue (14)") and tab.texts(css(".bar")).has("1 Amara")
+  expect tab.is_visible("Queue (14)") and bars(tab).has("1 Amara")
   expect states(tab)[0] == "on the shelf" and is_stored(tab, "Amara")
   tab.click("Undo")
   expect tab.value("Print 1: due back") == "2027-03-03" and tab.is_disabled("Undo")
@@ -88,7 +83,7 @@ test "a loan of a license uses up one of its loans, and one Undo brings that bac
   expect tab.value("License 1: loans left") == "1" and tab.is_visible("Queue (13)")
   expect waits_at(tab, 0) == ["tomorrow", "in 5 days", "in 9 days"] and is_chosen(tab, "1st", "Ben")
   tab.click("Undo")
-  expect tab.texts(css(".bar")).has("1 Amara") and tab.value("License 1: due back") == ""
+  expect bars(tab).has("1 Amara") and tab.value("License 1: due back") == ""
   expect tab.value("License 1: loans left") == "2"
 }
 
@@ -104,7 +99,7 @@ test "a loan lasts for the book's loan length, whatever the what-if, and needs a
   expect tab.is_visible("Print 2 is lent to Reader 1, due Mar 15, 2027.")
   expect states(tab) == ["on the shelf", "due in 14 days"] and tab.is_visible("13-day loans")
   expect is_chosen(tab, "2nd", "Reader 2") and tab.is_enabled("Lend Print 1")
-  expect tab.texts(css(".stamp .wait")) == ["in 13 days", "in 17 days", "in 21 days"]
+  expect waits(tab) == ["in 13 days", "in 17 days", "in 21 days"]
   tab.click("Queue (2)")
   enter(tab, "Readers waiting", "0")
   tab.click("Copies (2)")
@@ -140,8 +135,7 @@ test "a loan reaches another tab's table, and no other book" {
   }
 
   expect other.value("Book") == "Dune" and other.is_visible("Queue (14)")
-  expect other.texts(css(".bar")).has("1 Amara")
-    and other.value("Print 1: due back") == "2027-03-03"
+  expect bars(other).has("1 Amara") and other.value("Print 1: due back") == "2027-03-03"
 }
 
 test "an overdue copy is lent from the day of the press" {
@@ -189,7 +183,7 @@ test "a double click, or an Enter that's held or repeated, is one press" {
 test "an entry that's still being typed is saved before the press, and can't overwrite it" {
   tab = open_copies()
   tab.focus("License 1: due back")
-  for key in ["4", "2", "5"] { tab.press(key) }
+  press_each(tab, "4 2 5")
   tab.click("Returned License 1")
   expect tab.value("License 1: due back") == "" and states(tab)[3] == "available"
   tab.type("License 1: loans left", "9")

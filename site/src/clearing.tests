@@ -1,6 +1,6 @@
 // A list is only cleared once the person has agreed to a question that describes it.
 import test_tabs { BrowserTab, css, open_tab }
-import ./steps { enter, is_stored, open_text, saved_library, saved_text, waits }
+import ./steps { enter, is_stored, open_section, open_text, saved_library, saved_text, waits }
 
 with test_tabs
 
@@ -54,8 +54,7 @@ test "the untouched example is cleared without a question, each time that it's s
 
 test "a list that another tab changes meanwhile isn't cleared until it has been in the question" {
   (tab, other) = (open_dune(), open_tab("/"))
-  other.type("Names to add", "Pia")
-  other.press("enter")
+  enter(other, "Names to add", "Pia")
   tab.click("Remove the book")
   expect is_stored(tab, "Pia") and tab.is_focused("Cancel")
   expect tab.has_text(css("dialog"), "Another tab has changed the list. It has 15 readers and 4")
@@ -97,7 +96,7 @@ test "the question fits a phone, with a title of any length" {
 }
 
 // A saved list, and what a question has to say of it.
-table Book   | saved: Str                                 | title: Str  | size: Str {
+table Sample | saved: Str                                 | title: Str  | size: Str {
   blank      | `{}`                                       | "this book" | "0 readers and 0 copies"
   title_only | `{"title":"Emma"}`                         | "“Emma”"    | "0 readers and 0 copies"
   one_reader | `{"readers":[{"id":1,"name":"Pia"}]}`      | "this book" | "1 reader and 0 copies"
@@ -105,20 +104,20 @@ table Book   | saved: Str                                 | title: Str  | size: 
   one_copy   | `{"holdings":[{"id":1,"format":"print"}]}` | "this book" | "0 readers and 1 copy"
 }
 
-fn Book.needs_a_question(self) -> Bool { self is not :blank and self is not :title_only }
+fn Sample.needs_a_question(self) -> Bool { self is not :blank and self is not :title_only }
 
 // The book has to be in the question, and still saved, and is replaced only on a yes.
-fn answer_for(tab: BrowserTab, book: Book, answer: Str) {
-  expect saved_text(tab) == book.saved
-  expect tab.has_text(css("dialog"), "Remove {book.title}?")
-  expect tab.has_text(css("dialog"), "It has {book.size}.")
+fn answer_for(tab: BrowserTab, sample: Sample, answer: Str) {
+  expect saved_text(tab) == sample.saved
+  expect tab.has_text(css("dialog"), "Remove {sample.title}?")
+  expect tab.has_text(css("dialog"), "It has {sample.size}.")
   tab.click(answer)
 }
 
-fn expect_outcome(tab: BrowserTab, book: Book, is_replaced: Bool, by_example: Bool = false) {
+fn expect_outcome(tab: BrowserTab, sample: Sample, is_replaced: Bool, by_example: Bool = false) {
   expect not is_asking(tab)
   if not is_replaced {
-    expect saved_text(tab) == book.saved and tab.is_disabled("Undo")
+    expect saved_text(tab) == sample.saved and tab.is_disabled("Undo")
     return
   }
 
@@ -131,33 +130,33 @@ test "no button replaces saved readers or copies unasked, even if this tab hasn'
   set_time_limit(120s)
 
   // With nothing saved, the page opens on the example.
-  shown: Book? = each(none, some(Book.blank), some(Book.title_only))
-  (book, answer) = (Book.all[each(1..Book.all.size)], each("Cancel", "Remove the book"))
+  shown: Sample? = each(none, some(Sample.blank), some(Sample.title_only))
+  (sample, answer) = (Sample.all[each(1..Sample.all.size)], each("Cancel", "Remove the book"))
   tab = open_text(shown.map(one => Text(one.saved)))
-  tab.store(:local, "waitlist", book.saved, is_heard: each(true, false))
+  tab.store(:local, "waitlist", sample.saved, is_heard: each(true, false))
   by_example = tab.is_visible("Show an example")
   tab.click(if by_example { "Show an example" } else { "Remove this book" })
-  if book.needs_a_question() { answer_for(tab, book, answer) }
+  if sample.needs_a_question() { answer_for(tab, sample, answer) }
   expect_outcome(
     tab,
-    book,
-    answer != "Cancel" or not book.needs_a_question(),
+    sample,
+    answer != "Cancel" or not sample.needs_a_question(),
     by_example: by_example,
   )
 }
 
 test "a yes counts only for the list in the question, whatever is saved in its place" {
   set_time_limit(120s)
-  (book, answer) = (Book.all[each(0..Book.all.size)], each("Cancel", "Remove the book"))
-  tab = open_text(Book.one_reader.saved)
+  (sample, answer) = (Sample.all[each(0..Sample.all.size)], each("Cancel", "Remove the book"))
+  tab = open_text(Sample.one_reader.saved)
   tab.click("Remove this book")
-  if book != :one_reader {
-    tab.store(:local, "waitlist", book.saved, is_heard: each(true, false))
+  if sample != :one_reader {
+    tab.store(:local, "waitlist", sample.saved, is_heard: each(true, false))
     tab.click("Remove the book")
   }
 
-  answer_for(tab, book, answer)
-  expect_outcome(tab, book, answer != "Cancel")
+  answer_for(tab, sample, answer)
+  expect_outcome(tab, sample, answer != "Cancel")
 }
 
 // Stet sets aside the text of a list if a save drops one of its fields.
@@ -170,8 +169,7 @@ test "a cleared list's names are gone even if it had a field that this version d
 }
 
 test "an example that's shown again has the library's own terms, and goes without a question" {
-  tab = open_tab("/")
-  tab.click("Loans")
+  tab = open_section("Loans")
   enter(tab, "Loan length", "14")
   for button in ["Remove this book", "Remove the book", "Show an example"] { tab.click(button) }
   expect tab.value("Loan length") == "14" and tab.has_text(css(".answer h2"), "Nadia")

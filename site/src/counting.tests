@@ -1,8 +1,8 @@
 // A number's field leaves out a key that it doesn't know, so its text can read as a number that
 // nobody typed. Such an entry is refused. These run in Chromium.
 import random
-import test_tabs { BrowserTab, css, open_tab }
-import ./steps { notices, number_fields, press_each, saved_text, waits }
+import test_tabs { BrowserTab, open_tab }
+import ./steps { bars, notices, number_fields, press_each, saved_text, waits }
 
 with test_tabs
 
@@ -11,33 +11,31 @@ fn retype(tab: BrowserTab, field: Str, keys: Str) {
   press_each(tab, "ctrl+a {keys}")
 }
 
-fn queue(tab: BrowserTab) -> List<Text> { tab.texts(css(".bar")) }
-
 test "a count that's refused drops nobody, and adds nobody" {
   set_time_limit(120s)
   tab = open_tab("/")
-  everyone = queue(tab)
+  everyone = bars(tab)
   for (keys, typed) in [("1 space 2", "1 2"), ("1 , 0", "1,0"), ("2 , 5", "2,5")] {
     for ending in ["enter", "tab"] {
       retype(tab, "Readers waiting", "{keys} {ending}")
       expect notices(tab).size == 1 and notices(tab)[0].contains("You typed {typed},")
-      expect queue(tab) == everyone and tab.is_disabled("Undo")
+      expect bars(tab) == everyone and tab.is_disabled("Undo")
       expect waits(tab) == ["in 82 days", "in 98 days", "in 114 days"]
     }
   }
 
   retype(tab, "Readers waiting", "1 2 enter")
-  expect queue(tab) == everyone[..12]
+  expect bars(tab) == everyone[..12]
   tab.click("Undo")
-  expect queue(tab) == everyone and tab.is_disabled("Undo")
+  expect bars(tab) == everyone and tab.is_disabled("Undo")
 }
 
 test "a refused count can be put right without leaving the field" {
   tab = open_tab("/")
   retype(tab, "Readers waiting", "1 space 2 enter")
-  expect queue(tab).size == 14
+  expect bars(tab).size == 14
   retype(tab, "Readers waiting", "1 2 {each("enter", "tab")}")
-  expect queue(tab).size == 12 and notices(tab).is_empty()
+  expect bars(tab).size == 12 and notices(tab).is_empty()
 }
 
 // What may come before an entry: no edit, a step by an arrow, or an entry that's refused.
@@ -97,15 +95,15 @@ test "an arrow counts at once, unless it would drop a named reader" {
   tab = open_tab("/")
   tab.focus("Readers waiting")
   press_each(tab, "down down")
-  expect tab.value("Readers waiting") == "12" and queue(tab).size == 14 and tab.is_disabled("Undo")
+  expect tab.value("Readers waiting") == "12" and bars(tab).size == 14 and tab.is_disabled("Undo")
   tab.press("tab")
-  expect queue(tab).size == 12 and queue(tab).last() == "12 Lena"
+  expect bars(tab).size == 12 and bars(tab).last() == "12 Lena"
   expect waits(tab) == ["in 67 days", "in 83 days", "in 99 days"]
   tab.click("Undo")
-  expect queue(tab).size == 14 and tab.is_disabled("Undo")
+  expect bars(tab).size == 14 and tab.is_disabled("Undo")
   tab.focus("Readers waiting")
   press_each(tab, "up up")
-  expect queue(tab).size == 16 and waits(tab) == ["in 96 days", "in 116 days", "in 136 days"]
+  expect bars(tab).size == 16 and waits(tab) == ["in 96 days", "in 116 days", "in 136 days"]
   press_each(tab, "down down down")
-  expect queue(tab).size == 14 and tab.value("Readers waiting") == "13"
+  expect bars(tab).size == 14 and tab.value("Readers waiting") == "13"
 }

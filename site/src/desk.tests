@@ -1,5 +1,5 @@
 import test_tabs { css, open_tab, wait }
-import ./steps { open_text }
+import ./steps { bars, enter, open_section, open_text }
 
 with test_tabs
 
@@ -19,7 +19,7 @@ test "changes are undone and redone one at a time" {
   tab.click("Remove Ben")
   tab.click("Remove Dev")
   tab.click("Undo")
-  expect tab.texts(css(".bar"))[..3] == ["1 Amara", "2 Chloe", "3 Dev"]
+  expect bars(tab)[..3] == ["1 Amara", "2 Chloe", "3 Dev"]
   tab.click("Undo")
   expect tab.count(css(".bar")) == 14 and tab.is_disabled("Undo")
   tab.click("Redo")
@@ -28,8 +28,7 @@ test "changes are undone and redone one at a time" {
 }
 
 test "the empty book that follows the only one keeps its terms, and can be undone" {
-  tab = open_tab("/")
-  tab.click("Loans")
+  tab = open_section("Loans")
   tab.type("Loan length", "28")
   for button in ["Remove this book", "Remove the book"] { tab.click(button) }
   expect tab.value("Book") == "" and tab.value("Loan length") == "28"
@@ -50,7 +49,7 @@ test "two tabs edit one list, and neither can undo the other's work" {
   (first, second) = (open_tab("/"), open_tab("/"))
   first.click("Remove Ben")
   second.click("Remove Dev")
-  expect first.texts(css(".bar"))[..3] == ["1 Amara", "2 Chloe", "3 Elena"]
+  expect bars(first)[..3] == ["1 Amara", "2 Chloe", "3 Elena"]
   expect first.is_disabled("Undo") and not second.is_disabled("Undo")
 }
 
@@ -91,7 +90,7 @@ test "a list that an earlier version saved is read as it was" {
     + `"offers":{"currency":"usd","print_price":28.00,"delivery_days":10,"license_price":55.00,`
     + `"license_loans":26,"shortest_loan":7},"target":{"within":42}}`
   tab = open_text(stored)
-  expect tab.texts(css(".bar")) == ["1 Pia", "2 Quinn"]
+  expect bars(tab) == ["1 Pia", "2 Quinn"]
   expect tab.texts(css(".answer h2")) == ["Quinn can expect a turn in 7 days."]
 }
 
@@ -123,8 +122,7 @@ test "a plan for one book isn't carried over to the next" {
 
 test "an entry that changes nothing leaves nothing to undo" {
   tab = open_tab("/")
-  tab.type("Name of the 2nd reader", "Ben ")
-  tab.press("enter")
+  enter(tab, "Name of the 2nd reader", "Ben ")
   expect tab.is_disabled("Undo")
 }
 

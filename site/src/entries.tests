@@ -1,44 +1,33 @@
 // The top of app.tests says when the example's copies come free.
 import test_tabs { BrowserTab, css, open_tab }
-import ./steps { waits }
+import ./steps { open_copies, open_section, press_each, states, type_and_leave, waits }
 
 with test_tabs
 
-fn open_section(label: Str) -> BrowserTab {
-  tab = open_tab("/")
-  tab.click(label)
-  tab
-}
-
-fn enter(tab: BrowserTab, field: Str, text: Str) {
-  tab.type(field, text)
-  tab.focus("Book")
-}
-
 test "a new print copy is on the shelf until it's given a due date" {
-  tab = open_section("Copies (4)")
+  tab = open_copies()
   tab.click("Add a print copy")
   expect tab.is_visible("Amara has Print 4 from Mar 1, 2027 to Mar 27, 2027")
   expect waits(tab)[1] == "in 72 days"
-  enter(tab, "Print 4: due back", "2027-05-20")
+  type_and_leave(tab, "Print 4: due back", "2027-05-20")
   expect waits(tab)[1] == "in 90 days"
-  enter(tab, "Print 4: due back", "")
+  type_and_leave(tab, "Print 4: due back", "")
   expect waits(tab)[1] == "in 72 days"
 }
 
 test "each copy says where it is" {
-  tab = open_section("Copies (4)")
-  enter(tab, "Print 1: due back", "2027-02-20")
-  enter(tab, "Print 2: due back", "2027-03-01")
-  enter(tab, "Print 3: due back", "")
-  enter(tab, "License 1: due back", "2027-02-20")
-  expect tab.texts(css(".state")) == ["9 days overdue", "due today", "on the shelf", "available"]
-  enter(tab, "License 1: loans left", "0")
-  expect tab.texts(css(".state"))[3] == "expired" and tab.count(css(".bar.license")) == 0
+  tab = open_copies()
+  type_and_leave(tab, "Print 1: due back", "2027-02-20")
+  type_and_leave(tab, "Print 2: due back", "2027-03-01")
+  type_and_leave(tab, "Print 3: due back", "")
+  type_and_leave(tab, "License 1: due back", "2027-02-20")
+  expect states(tab) == ["9 days overdue", "due today", "on the shelf", "available"]
+  type_and_leave(tab, "License 1: loans left", "0")
+  expect states(tab)[3] == "expired" and tab.count(css(".bar.license")) == 0
 }
 
 test "readers whom the licenses can't reach are told so, and get no date" {
-  tab = open_section("Copies (4)")
+  tab = open_copies()
   for name in ["Print 3", "Print 2", "Print 1"] { tab.click("Remove {name}") }
   expect tab.texts(css(".answer h2")) == ["Nadia won't get a turn: the licenses run out first."]
   expect tab.texts(css(".stamp .date")) == ["No date", "No date", "No date"]
@@ -50,9 +39,9 @@ test "readers whom the licenses can't reach are told so, and get no date" {
 }
 
 test "a due date at the end of the calendar doesn't break the page" {
-  tab = open_section("Copies (4)")
+  tab = open_copies()
   for name in ["Print 3", "Print 2"] { tab.click("Remove {name}") }
-  enter(tab, "Print 1: due back", "9999-12-31")
+  type_and_leave(tab, "Print 1: due back", "9999-12-31")
   expect tab.texts(css(".stamp.typical .date")) == ["after 9999"]
   expect tab.count(css(".bar")) == 14
 }
@@ -60,13 +49,13 @@ test "a due date at the end of the calendar doesn't break the page" {
 // Nadia has the fourth turn of Print 3, which is due in 17 days.
 test "each of the loan's terms moves the dates" {
   tab = open_section("Loans")
-  enter(tab, "Loan length", "28")
+  type_and_leave(tab, "Loan length", "28")
   expect waits(tab) == ["in 103 days", "in 119 days", "in 135 days"]
-  enter(tab, "Typical lateness", "5")
+  type_and_leave(tab, "Typical lateness", "5")
   expect waits(tab) == ["in 111 days", "in 127 days", "in 143 days"]
-  enter(tab, "Time to pick up", "0")
+  type_and_leave(tab, "Time to pick up", "0")
   expect waits(tab) == ["in 105 days", "in 121 days", "in 137 days"]
-  enter(tab, "Give or take", "5")
+  type_and_leave(tab, "Give or take", "5")
   expect waits(tab) == ["in 101 days", "in 121 days", "in 141 days"]
   expect tab.texts(css(".assumptions li")) == [
     "Early: on its due date",
@@ -77,7 +66,7 @@ test "each of the loan's terms moves the dates" {
 
 test "a loan of no days is refused, with the reason" {
   tab = open_section("Loans")
-  enter(tab, "Loan length", "0")
+  type_and_leave(tab, "Loan length", "0")
   expect tab.has_text(css("#notices"), "Loan length: Value must be greater than or equal to 1.")
   expect tab.value("Loan length") == "21" and waits(tab)[1] == "in 98 days"
 }
@@ -122,7 +111,7 @@ test "the terms can be opened from a list of six copies" {
   expect row_height(tab) == at_first
   expect waits(tab) == ["in 44 days", "in 52 days", "in 60 days"]
   tab.click("Loans")
-  enter(tab, "Loan length", "14")
+  type_and_leave(tab, "Loan length", "14")
   expect waits(tab) == ["in 31 days", "in 39 days", "in 47 days"]
 }
 
@@ -135,43 +124,43 @@ test "the queue can be opened from a list of 26 copies, on a large screen or a p
   for _ in 0..22 { tab.click("Add a print copy") }
   expect row_height(tab) == at_first
   tab.click("Queue (14)")
-  enter(tab, "Readers waiting", "300")
+  type_and_leave(tab, "Readers waiting", "300")
   expect waits(tab) == ["in 243 days", "in 291 days", "in 339 days"]
 }
 
 test "removing a copy takes that one, and the others keep their due dates" {
-  tab = open_section("Copies (4)")
+  tab = open_copies()
   tab.click("Remove Print 2")
-  expect tab.texts(css(".state")) == ["due in 2 days", "due in 17 days", "due in 7 days"]
+  expect states(tab) == ["due in 2 days", "due in 17 days", "due in 7 days"]
 }
 
 test "an entry changes its own copy alone, after others have come and gone" {
-  tab = open_section("Copies (4)")
+  tab = open_copies()
   for button in ["Remove Print 1", "Add a license", "Add a print copy"] { tab.click(button) }
-  enter(tab, "License 2: loans left", "5")
-  enter(tab, "License 2: due back", "2027-03-04")
+  type_and_leave(tab, "License 2: loans left", "5")
+  type_and_leave(tab, "License 2: due back", "2027-03-04")
   expect tab.value("License 1: loans left") == "2"
   expect tab.texts(css(".lane-name small")) == ["2 loans left", "5 loans left"]
-  expect tab.texts(css(".state"))
+  expect states(tab)
     == ["due in 9 days", "due in 17 days", "due in 7 days", "due in 3 days", "on the shelf"]
 }
 
 // Print 3 is due on March 18, and the keys go to the month, the day and the year in turn.
 test "a date that doesn't exist is refused, and leaves the due date as it was" {
-  tab = open_section("Copies (4)")
+  tab = open_copies()
   tab.focus("Print 3: due back")
-  for key in ["4", "3", "1"] { tab.press(key) }
+  press_each(tab, "4 3 1")
   tab.click("Book")
   expect tab.is_visible("Print 3: due back: Enter a real date, with its year in full.")
-  expect tab.texts(css(".state"))[2] == "due in 17 days"
+  expect states(tab)[2] == "due in 17 days"
   expect tab.value("Print 3: due back") == "2027-03-18" and tab.is_disabled("Undo")
 }
 
 test "one Undo takes back a date that was typed" {
-  tab = open_section("Copies (4)")
+  tab = open_copies()
   tab.focus("Print 3: due back")
-  for key in ["4", "2", "5", "enter"] { tab.press(key) }
-  expect tab.texts(css(".state"))[2] == "due in 55 days"
+  press_each(tab, "4 2 5 enter")
+  expect states(tab)[2] == "due in 55 days"
   tab.click("Undo")
   expect tab.value("Print 3: due back") == "2027-03-18"
 }
@@ -179,6 +168,6 @@ test "one Undo takes back a date that was typed" {
 test "stepping the count down and back up drops nobody" {
   tab = open_tab("/")
   tab.focus("Readers waiting")
-  for key in ["down", "up", "enter"] { tab.press(key) }
+  press_each(tab, "down up enter")
   expect tab.texts(css(".answer h2")) == ["Nadia can expect a turn in 98 days."]
 }

@@ -1,10 +1,11 @@
 // Erasing a date is typing, so it counts only on Enter or on leaving the field. These run in
 // Chromium.
 import random
-import test_tabs { BrowserTab, css }
+import test_tabs { BrowserTab }
 import time { Date }
 import ./steps {
-  date_fields, erasure, notices, open_copies, press_each, saved_date, saved_text, waits,
+  date_fields, erasure, notices, open_copies_for_amara, press_each, saved_date, saved_text, states,
+  waits,
 }
 
 with test_tabs
@@ -20,10 +21,10 @@ test "a due date that's erased and then mistyped stays as it was" {
     ("License 1", 3, "due in 7 days", "2027-03-08"),
   )
   (keys, ending) = (each("0 2 1 5 2 7", "0 4 3 1 2 0 2 7", "0 2 1 5"), each("enter", "leave"))
-  tab = open_copies()
+  tab = open_copies_for_amara()
   tab.focus("{name}: due back")
   press_each(tab, erasure)
-  expect tab.texts(css(".state"))[row] == state
+  expect states(tab)[row] == state
   press_each(tab, keys)
   finish(tab, ending)
   expect notices(tab).size == 1 and waits(tab) == ["tomorrow", "in 5 days", "in 7 days"]
@@ -32,16 +33,16 @@ test "a due date that's erased and then mistyped stays as it was" {
 }
 
 test "erasing and retyping is one step for Undo, and a blank that's entered shelves the copy" {
-  tab = open_copies()
+  tab = open_copies_for_amara()
   tab.focus("Print 1: due back")
   press_each(tab, "{erasure} 0 3 1 5 2 0 2 7 enter")
-  expect tab.texts(css(".state"))[0] == "due in 14 days"
+  expect states(tab)[0] == "due in 14 days"
   expect waits(tab) == ["in 6 days", "in 7 days", "in 7 days"]
   tab.click("Undo")
   expect tab.value("Print 1: due back") == "2027-03-03" and tab.is_disabled("Undo")
   tab.focus("Print 1: due back")
   press_each(tab, "{erasure} enter")
-  expect tab.texts(css(".state"))[0] == "on the shelf" and notices(tab).is_empty()
+  expect states(tab)[0] == "on the shelf" and notices(tab).is_empty()
   expect waits(tab) == ["today", "today", "today"]
 }
 
@@ -62,7 +63,7 @@ test "only what a date field ends on can be saved, whatever it was on the way" {
   set_time_limit(120s)
   (field, before) = date_fields[each(0..date_fields.size)]
   (month_keys, month) = months[each(0..2)]
-  tab = open_copies()
+  tab = open_copies_for_amara()
   var rng = random.new(field.size + month)
   for (day_keys, day) in days {
     for (year_keys, year) in years {
@@ -98,22 +99,22 @@ test "only what a date field ends on can be saved, whatever it was on the way" {
 }
 
 test "Escape brings back a date that has just been erased, and leaves nothing to enter" {
-  tab = open_copies()
+  tab = open_copies_for_amara()
   tab.focus("Print 1: due back")
   press_each(tab, "{erasure} escape")
   expect tab.value("Print 1: due back") == "2027-03-03"
   tab.press("enter")
   tab.click("Book")
-  expect tab.texts(css(".state"))[0] == "due in 2 days"
+  expect states(tab)[0] == "due in 2 days"
   expect notices(tab).is_empty() and tab.is_disabled("Undo")
 }
 
 test "a month alone in a blank due date brings one notice, and the copy stays on the shelf" {
-  tab = open_copies()
+  tab = open_copies_for_amara()
   tab.click("Returned Print 1")
   tab.focus("Print 1: due back")
   press_each(tab, "0 4 enter")
   tab.click("Book")
   expect notices(tab).size == 1 and tab.value("Print 1: due back") == ""
-  expect tab.texts(css(".state"))[0] == "on the shelf"
+  expect states(tab)[0] == "on the shelf"
 }

@@ -1,5 +1,6 @@
 // The top of app.tests says when the example's copies come free.
 import test_tabs { css, open_tab, wait }
+import ./steps { enter }
 
 with test_tabs
 
@@ -27,8 +28,7 @@ test "the table says when there's no date, or nobody" {
   tab = open_tab("/")
   tab.click("Remove this book")
   expect tab.is_visible("Nobody is waiting.")
-  tab.type("Readers waiting", "1")
-  tab.press("enter")
+  enter(tab, "Readers waiting", "1")
   expect tab.texts(css(".everyone tbody td"))
     == ["1st", "Reader 1", "No date", "No date", "No date"]
 }

@@ -4,7 +4,7 @@ import json
 import random
 import test_tabs { BrowserTab, css, open_tab }
 import ./library { Library }
-import ./steps { enter, open_list, save_elsewhere, saved_library, titles }
+import ./steps { enter, open_list, remove_open_book, save_elsewhere, saved_library, titles }
 import ./waitlist { Waitlist }
 
 with test_tabs
@@ -20,8 +20,7 @@ test "Undo and Redo move through this tab's changes, and never erase another's" 
       :retitle => {
         earlier.push(replace(edit title, "Here {at}"))
         later.clear()
-        tab.type("Book", title)
-        tab.press("enter")
+        enter(tab, "Book", title)
       }
       :undo => {
         if earlier.pop() is some(version) { later.push(replace(edit title, version)) }
@@ -97,10 +96,7 @@ fn contents(tab: BrowserTab) -> Text {
 fn change_something(tab: BrowserTab, kind: Int, number: Int) {
   match kind {
     0 => if titles(tab).size < 3 { tab.click("Add a book") }
-    1 => if tab.is_enabled("Remove this book") {
-      tab.click("Remove this book")
-      if tab.is_visible("Remove the book") { tab.click("Remove the book") }
-    }
+    1 => if tab.is_enabled("Remove this book") { remove_open_book(tab) }
     2 => enter(tab, "Book", "Title {number}")
     3 => enter(tab, "Readers waiting", "{number % 3}")
     4 => enter(tab, "Target in days", "{number}")

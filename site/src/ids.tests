@@ -1,7 +1,7 @@
 // The open book, the chosen reader, and each row's buttons and fields, go by id. Any tab may still
 // be holding an id whose book, reader or copy has left, so it must never come to mean another.
 import test_tabs { BrowserTab, css, open_tab }
-import ./steps { open_text, saved_library }
+import ./steps { enter, open_text, saved_library }
 
 with test_tabs
 
@@ -43,8 +43,7 @@ fn take_step(tab: BrowserTab, step: Step) {
       tab.press("enter")
     }
     :grow_queue | :empty_queue => {
-      tab.type("Readers waiting", "{if step is :grow_queue { readers + 2 } else { 0 }}")
-      tab.press("enter")
+      enter(tab, "Readers waiting", "{if step is :grow_queue { readers + 2 } else { 0 }}")
     }
     :remove_last_reader => if readers > 0 { tab.click(css(".queue li:last-child .reader button")) }
     :add_copy => tab.click("Add a license")

@@ -2,7 +2,7 @@
 // The list should only ever get the entry that the person ends on. These run in Chromium.
 import random
 import test_tabs { css, open_tab, wait }
-import ./steps { notices }
+import ./steps { bars, notices, open_copies, press_each, states }
 
 with test_tabs
 
@@ -11,8 +11,7 @@ const keys: List<Text> = ["0", "1", "3", "9", "up", "down", "right", "backspace"
 test "a date is saved once, on Enter or on leaving it, whatever keys led to it" {
   set_time_limit(120s)
   (field, seed) = (each("Print 1: due back", "License 1: due back", "Target date"), each(0..3))
-  tab = open_tab("/")
-  tab.click("Copies (4)")
+  tab = open_copies()
 
   // A new kind of date field has to be listed above.
   expect tab.count(css("input[type=date]")) == 5
@@ -44,12 +43,12 @@ test "a date is saved once, on Enter or on leaving it, whatever keys led to it" 
 test "a year that isn't in full brings one notice, and so does a day that doesn't exist" {
   tab = open_tab("/")
   tab.focus("Target date")
-  for key in "0 4 0 1 0 0 2 7 enter".split(' ') { tab.press(key) }
+  press_each(tab, "0 4 0 1 0 0 2 7 enter")
   expect notices(tab).size == 1 and notices(tab)[0].contains("Target date: Enter the year in full.")
   expect tab.value("Target in days") == "42"
   tab.click("Copies (4)")
   tab.focus("Print 1: due back")
-  for key in "0 4 3 1 2 0 2 7".split(' ') { tab.press(key) }
+  press_each(tab, "0 4 3 1 2 0 2 7")
   tab.click("Book")
   expect notices(tab).count(text => text.starts_with("Print 1: due back: ")) == 1
   expect tab.value("Print 1: due back") == "2027-03-03"
@@ -71,7 +70,7 @@ test "a keyed date brings one notice if it's refused, and none if it's taken, in
       tab.reload()
       tab.click("Copies (4)")
       tab.focus(field)
-      for key in "{month} {day} {year}".split(' ') { tab.press(key) }
+      press_each(tab, "{month} {day} {year}")
 
       // An entry that's incomplete, or impossible, reads as blank.
       expected = if tab.value(field) >= "1000" { 0 } else { 1 }
@@ -88,21 +87,20 @@ test "a keyed date brings one notice if it's refused, and none if it's taken, in
 }
 
 test "a day that's picked from the calendar counts at once" {
-  tab = open_tab("/")
-  tab.click("Copies (4)")
+  tab = open_copies()
   box = tab.bounding_box("Print 1: due back")
   tab.point_at("Print 1: due back", box.width - 20.0, box.height / 2.0)
   tab.pointer_down()
   tab.pointer_up()
   wait(1s)
-  for key in ["right", "enter"] { tab.press(key) }
-  expect tab.texts(css(".state"))[0] == "due in 3 days"
+  press_each(tab, "right enter")
+  expect states(tab)[0] == "due in 3 days"
 }
 
 test "the queue keeps everyone up to the count that the arrow keys end on" {
   set_time_limit(120s)
   tab = open_tab("/")
-  everyone = tab.texts(css(".bar"))
+  everyone = bars(tab)
   var rng = random.new(each(0..4)), count = 14
   tab.focus("Readers waiting")
   for _ in 0..10 {
@@ -113,5 +111,5 @@ test "the queue keeps everyone up to the count that the arrow keys end on" {
 
   tab.press("enter")
   kept = min(count, 14)
-  expect tab.count(css(".bar")) == count and tab.texts(css(".bar"))[..kept] == everyone[..kept]
+  expect tab.count(css(".bar")) == count and bars(tab)[..kept] == everyone[..kept]
 }

@@ -3,7 +3,7 @@ import test_tabs { BrowserTab, css, open_tab, wait }
 import time { Date }
 import ./library { Library }
 import ./samples { queue_of }
-import ./steps { enter, open_copies, open_library, waits }
+import ./steps { enter, open_copies, open_copies_for_amara, open_library, open_section, waits }
 import ./waitlist { Holding, Terms, Waitlist }
 
 with test_tabs
@@ -68,17 +68,15 @@ test "from its late day on, early has a copy back today, and the others count it
 }
 
 test "the Loans tab gives both rules for an overdue copy" {
-  tab = open_tab("/")
-  tab.click("Loans")
+  tab = open_section("Loans")
   expect tab.has_text(css(".assumptions"), "An overdue print copy counts from its real due date")
   expect tab.has_text(css(".assumptions"), "back today, and typical and late count it as due today")
 }
 
 test "a copy of the example that's two days overdue reaches the first reader sooner" {
-  tab = open_tab("/")
-  tab.click("Copies (4)")
+  tab = open_copies()
   enter(tab, "Print 1: due back", "2027-02-27")
-  expect tab.texts(css(".stamp .wait")) == ["in 82 days", "in 98 days", "in 114 days"]
+  expect waits(tab) == ["in 82 days", "in 98 days", "in 114 days"]
   expect tab.texts(css(".option .amount"))[..2] == ["4 more copies", "3 more licenses"]
   tab.type("Place in line", "0")
   expect dates(tab) == ["Mar 1, 2027", "Mar 2, 2027", "Mar 6, 2027"]
@@ -98,7 +96,7 @@ fn copied_note(tab: BrowserTab) -> Text {
 }
 
 test "from a copy's late day, the card and the note warn of it, whoever is chosen" {
-  tab = open_copies()
+  tab = open_copies_for_amara()
   enter(tab, "Print 1: due back", "2027-02-23")
   expect warnings(tab).is_empty() and waits(tab) == ["today", "today", "tomorrow"]
   enter(tab, "Print 1: due back", "2027-02-22")
@@ -114,7 +112,7 @@ test "from a copy's late day, the card and the note warn of it, whoever is chose
 }
 
 test "the warning names the most overdue print copy, or the first of equals, until none is left" {
-  tab = open_copies()
+  tab = open_copies_for_amara()
   for name in ["Print 1", "Print 3"] { enter(tab, "{name}: due back", "2027-02-01") }
   for name in ["Print 2", "License 1"] { enter(tab, "{name}: due back", "2026-12-31") }
   expect warnings(tab) == [warning("Print 2", "60 days")]
@@ -125,7 +123,7 @@ test "the warning names the most overdue print copy, or the first of equals, unt
 }
 
 test "a copy that's due today brings no warning, even on its late day, until the night is over" {
-  tab = open_copies()
+  tab = open_copies_for_amara()
   enter(tab, "Print 1: due back", "2027-03-01")
   tab.click("Loans")
   for field in ["Typical lateness", "Give or take"] { enter(tab, field, "0") }
@@ -140,7 +138,7 @@ test "a copy that's due today brings no warning, even on its late day, until the
 }
 
 test "someone who joins today is warned too, until the lost copy is removed" {
-  tab = open_copies()
+  tab = open_copies_for_amara()
   enter(tab, "Print 1: due back", "2026-12-31")
   tab.type("Place in line", "14")
   expect copied_note(tab)

@@ -2,7 +2,7 @@
 import test_tabs { css, open_tab }
 import ./library { Library }
 import ./samples { queue_of }
-import ./steps { open_text, save_elsewhere, saved_text }
+import ./steps { bars, enter, open_text, save_elsewhere, saved_text }
 import ./waitlist { Waitlist }
 
 with test_tabs
@@ -19,8 +19,7 @@ test "a pasted list joins the back of the queue, without its blank lines" {
 
 test "Enter adds a name once, however often it's pressed" {
   tab = open_tab("/")
-  tab.type("Names to add", "Pia")
-  tab.press("enter")
+  enter(tab, "Names to add", "Pia")
   tab.press("enter")
   expect tab.value("Readers waiting") == "15"
 }
@@ -28,8 +27,7 @@ test "Enter adds a name once, however often it's pressed" {
 test "a count is enough, and typing its first digit drops nobody" {
   tab = open_tab("/")
   tab.type("Readers waiting", "1")
-  tab.type("Readers waiting", "16")
-  tab.press("enter")
+  enter(tab, "Readers waiting", "16")
   expect tab.value("Name of the 14th reader") == "Nadia"
   expect tab.texts(css(".answer h2")) == ["Reader 16 can expect a turn in 116 days."]
 }
@@ -52,18 +50,16 @@ test "the chosen reader stays chosen as those ahead of them leave" {
 
 test "a reader can be renamed, and moved up by the keys" {
   tab = open_tab("/")
-  tab.type("Name of the 2nd reader", "Benedict")
-  tab.press("enter")
+  enter(tab, "Name of the 2nd reader", "Benedict")
   tab.press_in("Move Benedict", "space")
   tab.press("up")
   tab.press("space")
-  expect tab.texts(css(".bar"))[..2] == ["1 Benedict", "2 Amara"]
+  expect bars(tab)[..2] == ["1 Benedict", "2 Amara"]
 }
 
 test "with nobody waiting, the page answers for a reader who joins today" {
   tab = open_tab("/")
-  tab.type("Readers waiting", "0")
-  tab.press("enter")
+  enter(tab, "Readers waiting", "0")
   expect tab.texts(css(".answer h2")) == ["A new reader can expect a turn in 5 days."]
 }
 
@@ -148,14 +144,12 @@ test "the queue and the chosen reader agree with a plain list, through any edits
         queue.push(Person { number: number + 1, name: "Quinn {at}" })
       }
       :resize(size) => {
-        tab.type("Readers waiting", "{size}")
-        tab.press("enter")
+        enter(tab, "Readers waiting", "{size}")
         while queue.size > size { _ = queue.pop() }
         while queue.size < size { queue.push(Person { number: number + queue.size, name: "" }) }
       }
       :rename(place) => if place < queue.size {
-        tab.type("Name of the {words.ordinal(place)} reader", "Ravi {at}")
-        tab.press("enter")
+        enter(tab, "Name of the {words.ordinal(place)} reader", "Ravi {at}")
         queue[place].name = "Ravi {at}"
       }
       :remove(place) => if place < queue.size {
@@ -184,7 +178,7 @@ test "the queue and the chosen reader agree with a plain list, through any edits
     }
 
     names = List.filled_by(queue.size, place => shown_name(queue, place))
-    expect tab.texts(css(".bar"))
+    expect bars(tab)
       == if queue.is_empty() {
         ["1 A new reader"]
       } else {
@@ -217,10 +211,8 @@ test "a chosen reader who is removed by mistake is chosen again by Undo" {
 
 test "a reader whom Undo brings back isn't taken for a chosen one who had their place" {
   tab = open_tab("/")
-  tab.type("Readers waiting", "12")
-  tab.press("enter")
-  tab.type("Names to add", "Pia")
-  tab.press("enter")
+  enter(tab, "Readers waiting", "12")
+  enter(tab, "Names to add", "Pia")
   tab.click(css(".bar", text: "13 Pia"))
   tab.click("Undo")
   tab.click("Undo")

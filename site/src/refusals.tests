@@ -1,6 +1,6 @@
 // A number that's refused changes nothing, and the page names the field and says what to change.
 import test_tabs { BrowserTab, css, open_blank_tab, open_tab }
-import ./steps { number_fields }
+import ./steps { enter, number_fields }
 
 with test_tabs
 
@@ -34,8 +34,7 @@ fn bad_entries(field: Str) -> List<(Text, Text)> {
 
 fn expect_refusal(tab: BrowserTab, field: Str, entry: Str, advice: Str) {
   before = tab.value(field)
-  tab.type(field, entry)
-  tab.press("enter")
+  enter(tab, field, entry)
   expect tab.has_text(css("#notices"), "{field}: ")
   expect tab.has_text(css("#notices"), advice)
   tab.click("Book")

@@ -27,65 +27,21 @@ pub const date_fields: List<(Text, Text)> = [
 // These keys erase a date's month, its day and its year, and go back to the month.
 pub const erasure = "backspace right backspace right backspace left left"
 
-// Opens the page on a device that has this text saved, or nothing.
-pub fn open_text(text: Str?) -> BrowserTab {
-  tab = open_blank_tab()
-  tab.store(:local, "waitlist", text)
-  tab.visit("/")
+// The example, with the section that has this label shown.
+pub fn open_section(label: Str) -> BrowserTab {
+  tab = open_tab("/")
+  tab.click(label)
   tab
 }
 
-pub fn open_library(library: Library) -> BrowserTab { open_text(json.encode(library)) }
+pub fn open_copies() -> BrowserTab { open_section("Copies (4)") }
 
-pub fn open_list(list: Waitlist) -> BrowserTab { open_library(Library(list)) }
-
-pub fn saved_text(tab: BrowserTab) -> Text? { tab.stored(:local, "waitlist") }
-
-pub fn saved_library(tab: BrowserTab) -> Library {
-  json.decode_saved<Library>(saved_text(tab) else panic("the test saves a list first"))
-}
-
-// Another tab saves this library, and this one may not hear of it.
-pub fn save_elsewhere(tab: BrowserTab, library: Library, is_heard: Bool) {
-  tab.store(:local, "waitlist", json.encode(library), is_heard: is_heard)
-}
-
-pub fn enter(tab: BrowserTab, field: Str, text: Str) {
-  tab.type(field, text)
-  tab.press("enter")
-}
-
-// Presses keys such as "0 4 enter", one after another.
-pub fn press_each(tab: BrowserTab, keys: Str) {
-  for key in keys.split(' ') { tab.press(key) }
-}
-
-// Stet's own notices, and then the page's.
-pub fn notices(tab: BrowserTab) -> List<Text> { tab.texts(css("#notices > *, .toast")) }
-
-// The chosen reader's early, typical and late waits.
-pub fn waits(tab: BrowserTab) -> List<Text> { tab.texts(css(".stamp .wait")) }
-
-// The example, with its copies shown and Amara chosen.
-pub fn open_copies() -> BrowserTab {
+// Amara is first in line, so her dates follow whichever copy is back first.
+pub fn open_copies_for_amara() -> BrowserTab {
   tab = open_tab("/")
   tab.type("Place in line", "0")
   tab.click("Copies (4)")
   tab
-}
-
-// After a reload, a date field can only show what was saved.
-pub fn saved_date(tab: BrowserTab, field: Str) -> Text {
-  tab.reload()
-  tab.click("Copies (4)")
-  tab.value(field)
-}
-
-pub fn titles(tab: BrowserTab) -> List<Text> { tab.texts(css("#open-book option")) }
-
-pub fn is_stored(tab: BrowserTab, word: Str) -> Bool {
-  tab.stored_keys(:local).any(key => (tab.stored(:local, key) else "").contains(word))
-    or tab.stored_keys(:session).any(key => (tab.stored(:session, key) else "").contains(word))
 }
 
 // Dune is the example. Emma is left open, and its one copy is free on days 0, 26, 52 and so on.
@@ -102,4 +58,74 @@ pub fn open_two_books() -> BrowserTab {
   enter(tab, "Price of a copy", "30")
   enter(tab, "Price of a license", "60")
   tab
+}
+
+// Opens the page on a device that has this text saved, or nothing.
+pub fn open_text(text: Str?) -> BrowserTab {
+  tab = open_blank_tab()
+  tab.store(:local, "waitlist", text)
+  tab.visit("/")
+  tab
+}
+
+pub fn open_library(library: Library) -> BrowserTab { open_text(json.encode(library)) }
+
+pub fn open_list(list: Waitlist) -> BrowserTab { open_library(Library(list)) }
+
+pub fn enter(tab: BrowserTab, field: Str, text: Str) {
+  tab.type(field, text)
+  tab.press("enter")
+}
+
+pub fn type_and_leave(tab: BrowserTab, field: Str, text: Str) {
+  tab.type(field, text)
+  tab.focus("Book")
+}
+
+// Presses keys such as "0 4 enter", one after another.
+pub fn press_each(tab: BrowserTab, keys: Str) {
+  for key in keys.split(' ') { tab.press(key) }
+}
+
+// This says yes to the question, if there is one.
+pub fn remove_open_book(tab: BrowserTab) {
+  tab.click("Remove this book")
+  if tab.is_visible("Remove the book") { tab.click("Remove the book") }
+}
+
+// Another tab saves this library, and this one may not hear of it.
+pub fn save_elsewhere(tab: BrowserTab, library: Library, is_heard: Bool) {
+  tab.store(:local, "waitlist", json.encode(library), is_heard: is_heard)
+}
+
+// Stet's own notices, and then the page's.
+pub fn notices(tab: BrowserTab) -> List<Text> { tab.texts(css("#notices > *, .toast")) }
+
+// The chosen reader's early, typical and late waits.
+pub fn waits(tab: BrowserTab) -> List<Text> { tab.texts(css(".stamp .wait")) }
+
+// The chart's bars in queue order, as in "1 Amara".
+pub fn bars(tab: BrowserTab) -> List<Text> { tab.texts(css(".bar")) }
+
+// Where each copy is, as in "due in 2 days".
+pub fn states(tab: BrowserTab) -> List<Text> { tab.texts(css(".state")) }
+
+pub fn titles(tab: BrowserTab) -> List<Text> { tab.texts(css("#open-book option")) }
+
+pub fn saved_text(tab: BrowserTab) -> Text? { tab.stored(:local, "waitlist") }
+
+pub fn saved_library(tab: BrowserTab) -> Library {
+  json.decode_saved<Library>(saved_text(tab) else panic("the test saves a list first"))
+}
+
+// After a reload, a date field can only show what was saved.
+pub fn saved_date(tab: BrowserTab, field: Str) -> Text {
+  tab.reload()
+  tab.click("Copies (4)")
+  tab.value(field)
+}
+
+pub fn is_stored(tab: BrowserTab, word: Str) -> Bool {
+  tab.stored_keys(:local).any(key => (tab.stored(:local, key) else "").contains(word))
+    or tab.stored_keys(:session).any(key => (tab.stored(:session, key) else "").contains(word))
 }

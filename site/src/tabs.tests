@@ -3,18 +3,14 @@ import random
 import test_tabs { BrowserTab, css, open_tab }
 import ./library { Library }
 import ./steps {
-  enter, is_stored, open_library, open_two_books, save_elsewhere, saved_library, titles,
+  enter, is_stored, open_library, open_two_books, remove_open_book, save_elsewhere, saved_library,
+  titles,
 }
 import ./waitlist { Holding, Reader, Waitlist }
 
 with test_tabs
 
 const removal_notice = "Another tab has removed this tab's book. “Dune” is open now."
-
-fn remove_open_book(tab: BrowserTab) {
-  tab.click("Remove this book")
-  if tab.is_visible("Remove the book") { tab.click("Remove the book") }
-}
 
 test "two tabs keep their own books, until one removes the other's" {
   (second, first) = (open_two_books(), open_tab("/"))

@@ -1,5 +1,6 @@
 // The top of app.tests says when the example's copies come free.
 import test_tabs { BrowserTab, css, open_tab, role, wait }
+import ./steps { enter }
 
 with test_tabs
 
@@ -124,8 +125,7 @@ test "all that the chart's tooltips say can be seen by using only the keyboard" 
 fn open_long_queue() -> BrowserTab {
   tab = open_tab("/")
   tab.resize(1280, 800)
-  tab.type("Readers waiting", "200")
-  tab.press("enter")
+  enter(tab, "Readers waiting", "200")
   wait(1s)
   tab
 }
@@ -163,10 +163,7 @@ test "the chosen bar is in sight after any two changes" {
           tab.click(css(".segmented button", text: if at % 2 == 0 { "Late" } else { "Early" }))
         :more_copies => tab.click("One more print copy")
         :shorter_loans => tab.click("Loans a day shorter")
-        :slower_pickup => {
-          tab.type("Time to pick up", "{10 * (at + 1)}")
-          tab.press("enter")
-        }
+        :slower_pickup => { enter(tab, "Time to pick up", "{10 * (at + 1)}") }
       }
 
       wait(1s)
@@ -185,8 +182,7 @@ test "the target's line passes behind the words on the chart" {
   )
   tab = open_tab("/")
   tab.resize(1366, 900)
-  tab.type("Target in days", days)
-  tab.press("enter")
+  enter(tab, "Target in days", days)
   wait(1s)
   (line, box) = (tab.bounding_box(css(".deadline")), tab.bounding_box(part))
   expect box.x < line.x < box.x + box.width

@@ -1,13 +1,13 @@
 // Saved text that can't be read is announced, and stays on the device until it's discarded.
 import random
 import test_tabs { BrowserTab, css, open_tab }
-import ./steps { open_text, saved_text, titles }
+import ./steps { enter, open_text, saved_text, titles }
 
 with test_tabs
 
 const cut_short = `{"title":"Dune","readers":[`
 
-fn notices(tab: BrowserTab) -> Int { tab.count(css(".unread .alert")) }
+fn count_unread(tab: BrowserTab) -> Int { tab.count(css(".unread .alert")) }
 
 fn stored_texts(tab: BrowserTab) -> List<Text> {
   tab.stored_keys(:local).filter_map(key => tab.stored(:local, key))
@@ -16,24 +16,23 @@ fn stored_texts(tab: BrowserTab) -> List<Text> {
 test "a saved list that can't be read has a notice, through edits and reloads, until it's discarded" {
   tab = open_text(cut_short)
   expect tab.is_visible("Example list") and tab.is_visible("Queue (14)")
-  expect notices(tab) == 1 and tab.has_text(css(".unread"), "The saved list couldn't be read.")
-  tab.type("Names to add", "Pia")
-  tab.press("enter")
+  expect count_unread(tab) == 1 and tab.has_text(css(".unread"), "The saved list couldn't be read.")
+  enter(tab, "Names to add", "Pia")
   tab.reload()
   tab.click("Download the text")
-  expect notices(tab) == 1 and tab.downloads().map(file => file.text()) == [cut_short]
+  expect count_unread(tab) == 1 and tab.downloads().map(file => file.text()) == [cut_short]
   tab.click("Discard the text")
   tab.reload()
-  expect notices(tab) == 0 and tab.is_visible("Queue (15)")
+  expect count_unread(tab) == 0 and tab.is_visible("Queue (15)")
   expect not stored_texts(tab).any(text => text.contains("Dune"))
 }
 
 test "a first visit has no notice, and nor has a list that was saved" {
   tab = open_tab("/")
-  expect notices(tab) == 0
+  expect count_unread(tab) == 0
   tab.click("Remove Ben")
   tab.reload()
-  expect notices(tab) == 0
+  expect count_unread(tab) == 0
 }
 
 test "any text that can't be read is offered exactly as it was, and discarding it leaves no trace" {
@@ -51,7 +50,7 @@ test "any text that can't be read is offered exactly as it was, and discarding i
   tab.click("Download the text")
   expect tab.downloads().map(file => file.body) == [text.bytes.list()]
   tab.click("Discard the text")
-  expect notices(tab) == 0 and not stored_texts(tab).has(text)
+  expect count_unread(tab) == 0 and not stored_texts(tab).has(text)
   expect tab.is_enabled("Undo") == (step != "Loans")
 }
 
@@ -74,8 +73,7 @@ test "each unread text is kept and announced until it's discarded, whatever come
         tab.store(:local, "waitlist", "Spoiled {at}", is_heard: is_up_to_date)
       }
       :retitle => {
-        tab.type("Book", "Title {at}")
-        tab.press("enter")
+        enter(tab, "Book", "Title {at}")
         is_up_to_date = true
       }
       :reload => {
@@ -84,7 +82,7 @@ test "each unread text is kept and announced until it's discarded, whatever come
       }
       :discard_first | :discard_in_another_tab => {
         discarder = if step is :discard_first { tab } else { open_tab("/") }
-        if notices(discarder) > 0 {
+        if count_unread(discarder) > 0 {
           for button in [1, 2] {
             discarder.click(css(".unread .alert:first-child button:nth-of-type({button})"))
           }
@@ -98,7 +96,7 @@ test "each unread text is kept and announced until it's discarded, whatever come
     }
 
     expect stored_texts(tab).filter(text => text.starts_with("Spoiled")).sorted() == kept
-    if is_up_to_date { expect notices(tab) == kept.size }
+    if is_up_to_date { expect count_unread(tab) == kept.size }
   }
 }
 
@@ -120,7 +118,7 @@ test "discarding a text keeps the list on the page, even if that couldn't be sav
   if not is_full { tab.store(:local, "waitlist", cut_short) }
   tab.click("Discard the text")
   tab.reload()
-  expect notices(tab) == 0 and tab.is_visible("Queue (13)")
+  expect count_unread(tab) == 0 and tab.is_visible("Queue (13)")
 }
 
 test "two notices fit a phone, and a double click discards just one text" {
@@ -141,9 +139,9 @@ fn text_with_books(count: Size) -> Text {
 
 test "a saved text with 30 books is read, and one with 31 can't be" {
   tab = open_text(text_with_books(30))
-  expect titles(tab).size == 30 and notices(tab) == 0
+  expect titles(tab).size == 30 and count_unread(tab) == 0
   tab.store(:local, "waitlist", text_with_books(31))
   tab.reload()
-  expect titles(tab) == ["The Left Hand of Darkness"] and notices(tab) == 1
+  expect titles(tab) == ["The Left Hand of Darkness"] and count_unread(tab) == 1
   expect tab.has_text(css(".unread"), "The saved list couldn't be read.")
 }

@@ -1,5 +1,6 @@
 // The tops of app.tests and comparison.tests say when the example's copies come free.
 import test_tabs { css, open_tab }
+import ./steps { enter, open_copies }
 
 with test_tabs
 
@@ -51,16 +52,14 @@ test "loans stop at the shortest that's allowed, even if that's raised afterward
   expect tab.is_disabled("Loans a day longer") and tab.is_disabled("One license fewer")
   for _ in 0..14 { tab.click("Loans a day shorter") }
   expect tab.is_visible("7-day loans") and tab.is_disabled("Loans a day shorter")
-  tab.type("No shorter than", "14")
-  tab.press("enter")
+  enter(tab, "No shorter than", "14")
   expect tab.texts(css(".stepper span"))[2] == "14-day loans"
   tab.click("Loans a day longer")
   expect tab.texts(css(".stepper span"))[2] == "15-day loans"
 }
 
 test "a change that leaves the reader without a turn says so, and misses the target" {
-  tab = open_tab("/")
-  tab.click("Copies (4)")
+  tab = open_copies()
   for name in ["Print 3", "Print 2", "Print 1"] { tab.click("Remove {name}") }
   tab.click("Loans a day shorter")
   expect tab.texts(css(".what-if .result")) == ["Nadia: still no turn."]
