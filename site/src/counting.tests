@@ -1,7 +1,7 @@
 // A number's field leaves out a key that it doesn't know, so its text can read as a number that
 // nobody typed. Such an entry is refused. These run in Chromium.
 import random
-import test_tabs { BrowserTab, open_tab }
+import test_tabs { BrowserTab, css, open_tab }
 import ./steps { bars, notices, number_fields, press_each, saved_text, waits }
 
 with test_tabs
@@ -106,4 +106,21 @@ test "an arrow counts at once, unless it would drop a named reader" {
   expect bars(tab).size == 16 and waits(tab) == ["in 96 days", "in 116 days", "in 136 days"]
   press_each(tab, "down down down")
   expect bars(tab).size == 14 and tab.value("Readers waiting") == "13"
+}
+
+test "the queue keeps everyone up to the count that the arrow keys end on" {
+  set_time_limit(120s)
+  tab = open_tab("/")
+  everyone = bars(tab)
+  var rng = random.new(each(0..4)), count = 14
+  tab.focus("Readers waiting")
+  for _ in 0..10 {
+    is_up = rng.below(2) == 0
+    tab.press(if is_up { "up" } else { "down" })
+    count += if is_up { 1 } else { -1 }
+  }
+
+  tab.press("enter")
+  kept = min(count, 14)
+  expect tab.count(css(".bar")) == count and bars(tab)[..kept] == everyone[..kept]
 }

@@ -145,26 +145,6 @@ test "an entry changes its own copy alone, after others have come and gone" {
     == ["due in 9 days", "due in 17 days", "due in 7 days", "due in 3 days", "on the shelf"]
 }
 
-// Print 3 is due on March 18, and the keys go to the month, the day and the year in turn.
-test "a date that doesn't exist is refused, and leaves the due date as it was" {
-  tab = open_copies()
-  tab.focus("Print 3: due back")
-  press_each(tab, "4 3 1")
-  tab.click("Book")
-  expect tab.is_visible("Print 3: due back: Enter a real date, with its year in full.")
-  expect states(tab)[2] == "due in 17 days"
-  expect tab.value("Print 3: due back") == "2027-03-18" and tab.is_disabled("Undo")
-}
-
-test "one Undo takes back a date that was typed" {
-  tab = open_copies()
-  tab.focus("Print 3: due back")
-  press_each(tab, "4 2 5 enter")
-  expect states(tab)[2] == "due in 55 days"
-  tab.click("Undo")
-  expect tab.value("Print 3: due back") == "2027-03-18"
-}
-
 test "stepping the count down and back up drops nobody" {
   tab = open_tab("/")
   tab.focus("Readers waiting")

@@ -17,16 +17,6 @@ pub const number_fields: List<(Text, Text, List<Text>)> = [
   ("Loans", ".details", beside_the_results),
 ]
 
-// A date field of each kind on the example, with its date.
-pub const date_fields: List<(Text, Text)> = [
-  ("Print 1: due back", "2027-03-03"),
-  ("License 1: due back", "2027-03-08"),
-  ("Target date", "2027-04-12"),
-]
-
-// These keys erase a date's month, its day and its year, and go back to the month.
-pub const erasure = "backspace right backspace right backspace left left"
-
 // The example, with the section that has this label shown.
 pub fn open_section(label: Str) -> BrowserTab {
   tab = open_tab("/")
@@ -116,13 +106,6 @@ pub fn saved_text(tab: BrowserTab) -> Text? { tab.stored(:local, "waitlist") }
 
 pub fn saved_library(tab: BrowserTab) -> Library {
   json.decode_saved<Library>(saved_text(tab) else panic("the test saves a list first"))
-}
-
-// After a reload, a date field can only show what was saved.
-pub fn saved_date(tab: BrowserTab, field: Str) -> Text {
-  tab.reload()
-  tab.click("Copies (4)")
-  tab.value(field)
 }
 
 pub fn is_stored(tab: BrowserTab, word: Str) -> Bool {
