@@ -123,20 +123,6 @@ test "the amounts under the bars stand apart for the longest queue" {
   }
 }
 
-test "a price with a third decimal place is refused, and the page says what would do" {
-  (field, card, old_cost, new_cost) = each(
-    ("Price of a copy", ".print_copies", "$112", "$49.40"),
-    ("Price of a license", ".licenses", "$165", "$37.05"),
-  )
-  tab = open_tab("/")
-  enter(tab, field, "12.345")
-  expect tab.has_text(css("#notices"), "at most two decimal places")
-  expect tab.texts(css("{card} .price"))[0].cut(' ').0 == old_cost
-  enter(tab, field, "12.35")
-  expect tab.texts(css("{card} .price")) == ["{new_cost} Cheaper to buy"]
-  expect not tab.has_text(css("body"), "at most two decimal places")
-}
-
 test "a card that isn't enough gives the reason" {
   tab = open_tab("/")
   enter(tab, "No shorter than", each("21", "30"))

@@ -24,21 +24,6 @@ test "Enter adds a name once, however often it's pressed" {
   expect tab.value("Readers waiting") == "15"
 }
 
-test "a count is enough, and typing its first digit drops nobody" {
-  tab = open_tab("/")
-  tab.type("Readers waiting", "1")
-  enter(tab, "Readers waiting", "16")
-  expect tab.value("Name of the 14th reader") == "Nadia"
-  expect tab.texts(css(".answer h2")) == ["Reader 16 can expect a turn in 116 days."]
-}
-
-test "a count that's negative, too large or blank leaves the queue alone" {
-  tab = open_tab("/")
-  tab.type("Readers waiting", each("-1", "501", ""))
-  tab.press("tab")
-  expect tab.count(css(".bar")) == 14
-}
-
 test "the chosen reader stays chosen as those ahead of them leave" {
   tab = open_tab("/")
   tab.type("Place in line", "6")

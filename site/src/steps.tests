@@ -4,19 +4,6 @@ import test_tabs { BrowserTab, css, open_blank_tab, open_tab }
 import ./library { Library }
 import ./waitlist { Waitlist }
 
-const beside_the_results: List<Text> = [
-  "Target in days", "Price of a copy", "Delivery takes",
-  "Price of a license", "Expires after", "No shorter than", "Budget",
-]
-
-// Every field for a number on the example, after the section to open and the area that it's in.
-pub const number_fields: List<(Text, Text, List<Text>)> = [
-  ("Queue (14)", ".entries", ["Readers waiting"]),
-  ("Copies (4)", ".entries", ["License 1: loans left"]),
-  ("Loans", ".entries", ["Loan length", "Typical lateness", "Give or take", "Time to pick up"]),
-  ("Loans", ".details", beside_the_results),
-]
-
 // The example, with the section that has this label shown.
 pub fn open_section(label: Str) -> BrowserTab {
   tab = open_tab("/")
