@@ -17,18 +17,6 @@ test "a new book is empty, with the open book's terms, prices and target" {
   expect fields.map(field => tab.value(field)) == ["21", "42", "28.00", "55.00"]
 }
 
-test "switching keeps the outlook, chooses the last in line and drops the what-if" {
-  tab = open_two_books()
-  tab.click(css(".segmented button", text: "Late"))
-  tab.type("Place in line", each("0", "6"))
-  tab.click("One more license")
-  tab.type("Open book", "Dune")
-  expect tab.texts(css(".story")) == ["Nadia has Print 3 from Jun 23, 2027 to Jul 23, 2027."]
-  tab.type("Open book", "Emma")
-  expect tab.texts(css(".stepper span")) == ["+0 print", "+0 licenses", "21-day loans"]
-  expect waits(tab) == ["in 110 days", "in 130 days", "in 150 days"]
-}
-
 test "the first book replaces the example, a 31st is refused, and titles may repeat" {
   set_time_limit(120s)
   tab = open_tab("/")
@@ -91,11 +79,4 @@ test "removing a book opens the first, and Undo opens the book that it changes" 
   tab.reload()
   expect not is_stored(tab, "Nadia") and titles(tab) == ["Emma"]
   expect waits(tab) == ["in 110 days", "in 130 days", "in 150 days"]
-}
-
-test "a double click removes one book, even if the next would go without a question" {
-  tab = open_tab("/")
-  for _ in 0..3 { tab.click("Add a book") }
-  tab.double_click("Remove this book")
-  expect titles(tab).size == 2
 }

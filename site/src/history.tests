@@ -4,10 +4,62 @@ import json
 import random
 import test_tabs { BrowserTab, css, open_tab }
 import ./library { Library }
-import ./steps { enter, open_list, remove_open_book, save_elsewhere, saved_library, titles }
+import ./steps { bars, enter, open_list, remove_open_book, save_elsewhere, saved_library, titles }
 import ./waitlist { Waitlist }
 
 with test_tabs
+
+test "changes are undone and redone one at a time" {
+  tab = open_tab("/")
+  expect tab.is_disabled("Undo")
+  tab.click("Remove Ben")
+  tab.click("Remove Dev")
+  tab.click("Undo")
+  expect bars(tab)[..3] == ["1 Amara", "2 Chloe", "3 Dev"]
+  tab.click("Undo")
+  expect tab.count(css(".bar")) == 14 and tab.is_disabled("Undo")
+  tab.click("Redo")
+  tab.reload()
+  expect tab.count(css(".bar")) == 13
+}
+
+test "an entry that changes nothing leaves nothing to undo" {
+  tab = open_tab("/")
+  enter(tab, "Name of the 2nd reader", "Ben ")
+  expect tab.is_disabled("Undo")
+}
+
+test "two tabs edit one list, and neither can undo the other's work" {
+  (first, second) = (open_tab("/"), open_tab("/"))
+  first.click("Remove Ben")
+  second.click("Remove Dev")
+  expect bars(first)[..3] == ["1 Amara", "2 Chloe", "3 Elena"]
+  expect first.is_disabled("Undo") and not second.is_disabled("Undo")
+}
+
+const emma = `{"title":"Emma","readers":[{"id":20,"name":"Pia"}]}`
+
+test "Undo and Redo don't erase a list that this tab hadn't heard of" {
+  button = each("Undo", "Redo")
+  tab = open_tab("/")
+  for step in ["Remove Ben", "Remove Dev", "Undo"] { tab.click(step) }
+  tab.store(:local, "waitlist", emma, is_heard: false)
+  tab.click(button)
+  expect tab.value("Book") == "Emma" and tab.is_disabled("Undo") and tab.is_disabled("Redo")
+  expect tab.is_visible("Another tab has changed the list, so that step is gone.")
+  tab.reload()
+  expect tab.value("Book") == "Emma"
+}
+
+test "Undo brings back a list that this tab only heard of as it was removing its own" {
+  tab = open_tab("/")
+  tab.click("Remove Ben")
+  tab.store(:local, "waitlist", emma, is_heard: false)
+  for button in ["Remove this book", "Remove the book", "Remove the book"] { tab.click(button) }
+  expect tab.is_enabled("Undo")
+  tab.click("Undo")
+  expect tab.value("Book") == "Emma" and tab.is_disabled("Undo")
+}
 
 type Step = retitle | undo | redo | save_elsewhere(is_heard: Bool)
 type Steps = List<Step> where it.size <= 10

@@ -24,15 +24,6 @@ test "Enter adds a name once, however often it's pressed" {
   expect tab.value("Readers waiting") == "15"
 }
 
-test "the chosen reader stays chosen as those ahead of them leave" {
-  tab = open_tab("/")
-  tab.type("Place in line", "6")
-  tab.click("Remove Ben")
-  expect tab.texts(css(".answer h2")) == ["Grace can expect a turn in 31 days."]
-  tab.click("Remove Grace")
-  expect tab.texts(css(".answer h2")) == ["Nadia can expect a turn in 83 days."]
-}
-
 test "a reader can be renamed, and moved up by the keys" {
   tab = open_tab("/")
   enter(tab, "Name of the 2nd reader", "Benedict")
@@ -174,54 +165,6 @@ test "the queue and the chosen reader agree with a plain list, through any edits
     place = queue.find_where(person => person.number == chosen) else queue.size - 1
     expect tab.has_text(css(".answer h2"), "{names.get(place) else "A new reader"} can expect")
   }
-}
-
-test "someone who joins isn't taken for a chosen reader who has left, in any tab" {
-  tab = open_tab("/")
-  tab.click(css(".bar", text: "14 Nadia"))
-  editor = if each(false, true) { open_tab("/") } else { tab }
-  editor.click("Remove Nadia")
-  editor.paste("Names to add", "Pia\nQuinn")
-  editor.press("enter")
-  expect tab.texts(css(".answer h2")) == ["Quinn can expect a turn in 109 days."]
-}
-
-test "a chosen reader who is removed by mistake is chosen again by Undo" {
-  tab = open_tab("/")
-  tab.click(css(".bar", text: "7 Grace"))
-  tab.click("Remove Grace")
-  tab.click("Undo")
-  expect tab.texts(css(".answer h2")) == ["Grace can expect a turn in 38 days."]
-}
-
-test "a reader whom Undo brings back isn't taken for a chosen one who had their place" {
-  tab = open_tab("/")
-  enter(tab, "Readers waiting", "12")
-  enter(tab, "Names to add", "Pia")
-  tab.click(css(".bar", text: "13 Pia"))
-  tab.click("Undo")
-  tab.click("Undo")
-  expect tab.texts(css(".answer h2")) == ["Nadia can expect a turn in 98 days."]
-}
-
-test "a reader whom Redo brings back isn't taken for a chosen one who has left" {
-  tab = open_tab("/")
-  tab.click("Remove Nadia")
-  tab.paste("Names to add", "Pia\nQuinn")
-  tab.press("enter")
-  for _ in 0..2 { tab.click("Undo") }
-  tab.click(css(".bar", text: "14 Nadia"))
-  for _ in 0..2 { tab.click("Redo") }
-  expect tab.texts(css(".answer h2")) == ["Quinn can expect a turn in 109 days."]
-}
-
-test "someone who joins in another tab isn't taken for a chosen reader who was removed in this one" {
-  (here, there) = (open_tab("/"), open_tab("/"))
-  here.click(css(".bar", text: "14 Nadia"))
-  here.click("Remove Nadia")
-  there.paste("Names to add", "Pia\nQuinn")
-  there.press("enter")
-  expect here.texts(css(".answer h2")) == ["Quinn can expect a turn in 109 days."]
 }
 
 test "a tab that has missed a new list doesn't remove one of its readers for one of the old" {

@@ -35,6 +35,34 @@ test "a first visit has no notice, and nor has a list that was saved" {
   expect count_unread(tab) == 0
 }
 
+test "a saved list that can't be read gives way to the example" {
+  tab = open_text(`{"terms":{"loan_days":0}}`)
+  expect tab.count(css(".bar")) == 14
+}
+
+test "a saved list in which two readers or two copies share an id can't be read" {
+  stored = each(
+    `{"readers":[{"id":1},{"id":2},{"id":1}]}`,
+    `{"holdings":[{"id":1,"format":"print"},{"id":1,"format":"print"}]}`,
+  )
+  tab = open_text(stored)
+  expect tab.count(css(".bar")) == 14
+}
+
+fn text_with_books(count: Size) -> Text {
+  books = List.filled_by(count, id => "\{\"id\":{id},\"list\":\{\"title\":\"Book {id}\"}}")
+  "\{\"stet_version\":2,\"books\":[{books.join(",")}],\"last_id\":{count - 1}}"
+}
+
+test "a saved text with 30 books is read, and one with 31 can't be" {
+  tab = open_text(text_with_books(30))
+  expect titles(tab).size == 30 and count_unread(tab) == 0
+  tab.store(:local, "waitlist", text_with_books(31))
+  tab.reload()
+  expect titles(tab) == ["The Left Hand of Darkness"] and count_unread(tab) == 1
+  expect tab.has_text(css(".unread"), "The saved list couldn't be read.")
+}
+
 test "any text that can't be read is offered exactly as it was, and discarding it leaves no trace" {
   set_time_limit(120s)
   text = each(
@@ -130,18 +158,4 @@ test "two notices fit a phone, and a double click discards just one text" {
   expect not tab.overflows_horizontally(css("html"))
   tab.double_click(css(".unread .alert:first-child button", text: "Discard the text"))
   expect stored_texts(tab) == [cut_short]
-}
-
-fn text_with_books(count: Size) -> Text {
-  books = List.filled_by(count, id => "\{\"id\":{id},\"list\":\{\"title\":\"Book {id}\"}}")
-  "\{\"stet_version\":2,\"books\":[{books.join(",")}],\"last_id\":{count - 1}}"
-}
-
-test "a saved text with 30 books is read, and one with 31 can't be" {
-  tab = open_text(text_with_books(30))
-  expect titles(tab).size == 30 and count_unread(tab) == 0
-  tab.store(:local, "waitlist", text_with_books(31))
-  tab.reload()
-  expect titles(tab) == ["The Left Hand of Darkness"] and count_unread(tab) == 1
-  expect tab.has_text(css(".unread"), "The saved list couldn't be read.")
 }

@@ -1,6 +1,8 @@
-// A list is only cleared once the person has agreed to a question that describes it.
+// A book is only removed once the person has agreed to a question that describes it.
 import test_tabs { BrowserTab, css, open_tab }
-import ./steps { enter, is_stored, open_section, open_text, saved_library, saved_text, waits }
+import ./steps {
+  enter, is_stored, open_section, open_text, saved_library, saved_text, titles, waits,
+}
 
 with test_tabs
 
@@ -27,7 +29,7 @@ test "the question gives the title and the numbers, and declining it changes not
     and tab.is_visible("Copies (4)")
 }
 
-test "confirming clears the list, one Undo brings it back, and no name stays on the device" {
+test "confirming removes the book, one Undo brings it back, and no name stays on the device" {
   tab = open_dune()
   tab.click("Remove the book")
   expect tab.value("Book") == "" and tab.is_visible("Queue (0)") and tab.is_visible("Copies (0)")
@@ -42,7 +44,7 @@ test "confirming clears the list, one Undo brings it back, and no name stays on 
   expect not is_stored(tab, "Nadia") and tab.stored_keys(:session) == ["open book"]
 }
 
-test "the untouched example is cleared without a question, each time that it's shown" {
+test "the untouched example is removed without a question, each time that it's shown" {
   tab = open_tab("/")
   for button in ["Remove this book", "Show an example", "Remove this book"] {
     tab.click(button)
@@ -52,7 +54,42 @@ test "the untouched example is cleared without a question, each time that it's s
   expect tab.is_visible("Queue (0)")
 }
 
-test "a list that another tab changes meanwhile isn't cleared until it has been in the question" {
+test "an example that's shown again has the library's own terms, and goes without a question" {
+  tab = open_section("Loans")
+  enter(tab, "Loan length", "14")
+  for button in ["Remove this book", "Remove the book", "Show an example"] { tab.click(button) }
+  expect tab.value("Loan length") == "14" and tab.has_text(css(".answer h2"), "Nadia")
+  expect waits(tab) == ["in 61 days", "in 77 days", "in 93 days"]
+  tab.click("Remove this book")
+  expect not is_asking(tab) and tab.is_visible("Queue (0)")
+}
+
+test "the empty book that follows the only one keeps its terms, and can be undone" {
+  tab = open_section("Loans")
+  tab.type("Loan length", "28")
+  for button in ["Remove this book", "Remove the book"] { tab.click(button) }
+  expect tab.value("Book") == "" and tab.value("Loan length") == "28"
+  expect tab.is_visible("Add a copy to see who has it when.")
+  tab.click("Undo")
+  expect tab.texts(css(".answer h2")) == ["Nadia can expect a turn in 119 days."]
+}
+
+test "a double click on Remove this book leaves it blank, with the example on offer" {
+  tab = open_tab("/")
+  tab.double_click("Remove this book")
+  expect tab.count(css(".bar")) == 0
+  tab.click("Show an example")
+  expect tab.count(css(".bar")) == 14
+}
+
+test "a double click removes one book, even if the next would go without a question" {
+  tab = open_tab("/")
+  for _ in 0..3 { tab.click("Add a book") }
+  tab.double_click("Remove this book")
+  expect titles(tab).size == 2
+}
+
+test "a book that another tab changes meanwhile isn't removed until it has been in the question" {
   (tab, other) = (open_dune(), open_tab("/"))
   enter(other, "Names to add", "Pia")
   tab.click("Remove the book")
@@ -73,7 +110,7 @@ test "the second half of a double click doesn't answer a question that the first
   expect is_stored(tab, "Nadia") and tab.has_text(css("dialog"), "It has 12 readers")
 }
 
-test "a list that couldn't be saved is asked about too" {
+test "a book that couldn't be saved is asked about too" {
   tab = open_tab("/")
   tab.set_storage_full(true)
   for button in ["Remove Ben", "Remove this book"] { tab.click(button) }
@@ -160,20 +197,10 @@ test "a yes counts only for the list in the question, whatever is saved in its p
 }
 
 // Stet sets aside the text of a list if a save drops one of its fields.
-test "a cleared list's names are gone even if it had a field that this version doesn't know" {
+test "a removed book's names are gone even if it had a field that this version doesn't know" {
   list = `{"shelf":"B2","readers":[{"id":1,"name":"Pia"}]}`
   tab = open_text(each(list, `{"stet_version":2,"books":[{"id":0,"list":` + list + "}]}"))
   if each(false, true) { tab.type("Book", "Emma") }
   for button in ["Remove this book", "Remove the book"] { tab.click(button) }
   expect not is_stored(tab, "Pia")
-}
-
-test "an example that's shown again has the library's own terms, and goes without a question" {
-  tab = open_section("Loans")
-  enter(tab, "Loan length", "14")
-  for button in ["Remove this book", "Remove the book", "Show an example"] { tab.click(button) }
-  expect tab.value("Loan length") == "14" and tab.has_text(css(".answer h2"), "Nadia")
-  expect waits(tab) == ["in 61 days", "in 77 days", "in 93 days"]
-  tab.click("Remove this book")
-  expect not is_asking(tab) and tab.is_visible("Queue (0)")
 }
