@@ -56,7 +56,7 @@ view TargetFields() {
         caption="or by"
         label="Target date"
         date={deadline}
-        on.finish={if value is some(date) { desk.change(list => list.target = :by_date(date)) }}
+        on.save={if value is some(date) { desk.change(list => list.target = :by_date(date)) }}
       />
     }
   </div>

@@ -66,7 +66,7 @@ view CopyRow(holding: Holding, name: Str) {
         caption="Due back"
         label="{name}: due back"
         date={holding.due}
-        on.finish={desk.change(list => list.set_due_date(holding.id, value))}
+        on.save={desk.change(list => list.set_due_date(holding.id, value))}
       />
       if holding.format is :electronic(left) {
         <label>

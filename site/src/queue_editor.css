@@ -1,6 +1,3 @@
-.count { display: flex; align-items: center; justify-content: space-between }
-.count input { width: 5.5rem }
-
 .queue { max-height: max(14rem, 100dvh - 26rem); overflow-y: auto; gap: 0 }
 .queue :global(li) { padding: 0; gap: 0; border: 0; border-bottom: 1px solid var(--border); border-radius: 0; background: var(--panel); box-shadow: none }
 

@@ -1,16 +1,15 @@
 // Edits who is waiting, and in what order.
-import browser
 import icons { Icon }
 import unicode
 import extra/sortable { Sortable }
+import ./count_field { CountField }
 import ./desk
-import ./fields { field_of }
-import ./waitlist { QueueSize, Reader, max_readers }
+import ./waitlist { Reader, max_readers }
 import ./words
 
 pub view QueueEditor() {
   <div class="stack">
-    <Count/>
+    <CountField/>
     if desk.list.readers.is_empty() {
       <p class="muted">
         "Nobody is waiting. Enter how many readers there are, or add them by name."
@@ -30,52 +29,6 @@ pub view QueueEditor() {
     }
     <AddReaders/>
   </div>
-}
-
-// The arrows report each step as a change, and stepping back up wouldn't bring a name back. So a
-// count that would drop one waits for Enter, or for the field to be left.
-view Count() {
-  var held: QueueSize? = none
-  var is_editing = false
-  live size: QueueSize = desk.list.readers.size
-  live shown: QueueSize = @held else @size
-
-  fn resize(count: QueueSize) {
-    @held = none
-    if count != @size { desk.change(list => list.resize_queue(count)) }
-  }
-
-  fn step_to(count: QueueSize) {
-    drops_a_name = desk.list.readers[min(count, @size)..].any(reader => reader.name != "")
-    if @is_editing and drops_a_name { @held = count } else { resize(count) }
-  }
-
-  // The text isn't read here, since "1 2" reads as 12. Stet knows what was typed, and only passes
-  // on a change that it accepts.
-  fn finish() {
-    if replace(edit @is_editing, false) { Window.report_change("count") }
-  }
-
-  // A count that's held goes with any entry that has been typed over it and refused.
-  fn leave(field: HTMLInputElement) {
-    count = @held.take() else return finish()
-    @is_editing = false
-    if field.validity.valid { resize(count) }
-  }
-
-  <label class="count" on.input={@is_editing = true}>
-    "Readers waiting"
-    <input
-      id="count"
-      type="number"
-      min="0"
-      max={max_readers}
-      value={@shown}
-      on.change={step_to(value)}
-      on.keydown.enter={finish()}
-      on.blur={leave(field_of(event.handle))}
-    />
-  </label>
 }
 
 // A row that has just been removed has no place, and is drawn no more.
