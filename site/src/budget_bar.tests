@@ -3,9 +3,7 @@
 import test_tabs { BrowserTab, becomes_true, css, open_tab, wait }
 import ./library { Library }
 import ./samples { queue_of }
-import ./steps {
-  enter, is_stored, notices, open_library, open_text, open_two_books, press_each, titles, waits,
-}
+import ./steps { enter, notices, open_library, open_two_books, press_each, titles, waits }
 import ./waitlist { Waitlist }
 
 with test_tabs
@@ -122,30 +120,6 @@ test "a budget doesn't touch the example, and outlasts it" {
   enter(tab, "Budget", "50")
   tab.click("Add a book")
   expect titles(tab) == ["Untitled (book 1)"] and totals(tab) == ["$0", "$50", "0", "0"]
-}
-
-test "a list that was saved before there were books opens as one, and lends its currency" {
-  names =
-    "Amara Ben Chloe Dev Elena Farid Grace Hugo Ines Jonas Kofi Lena Mateo Nadia".split(' ').list()
-  readers = List.filled_by(names.size, id => "\{\"id\":{id},\"name\":\"{names[id]}\"}").join(",")
-  text = `{"title":"The Left Hand of Darkness","readers":[`
-    + readers
-    + `],"holdings":[`
-    + `{"id":0,"format":"print","due":"2027-03-03"},{"id":1,"format":"print","due":"2027-03-10"},`
-    + `{"id":2,"format":"print","due":"2027-03-18"},`
-    + `{"id":3,"format":{"electronic":2},"due":"2027-03-08"}],"offers":{"currency":"eur"}}`
-  tab = open_text(text)
-  expect titles(tab) == ["The Left Hand of Darkness"]
-  expect tab.count(css(".unread .alert, .toast, #notices > *")) == 0
-  expect waits(tab) == ["in 82 days", "in 98 days", "in 114 days"]
-  expect tab.value("Budget") == "" and totals(tab)[0] == "€111"
-  tab.click("Add a book")
-  tab.type("Prices are in", "GBP")
-  tab.type("Open book", "The Left Hand of Darkness")
-  expect tab.texts(css(".option .price")) == ["£112 Cheaper to buy", "£165"]
-  expect totals(tab)[0] == "£111"
-  tab.click("Remove Ben")
-  expect is_stored(tab, "Nadia") and not is_stored(tab, "Ben")
 }
 
 // With no copies and the usual terms, $28 brings two readers within the target, and $55 three.

@@ -1,20 +1,8 @@
 // The chosen reader and the what-if, as the queue and the open book change.
 import test_tabs { css, open_tab }
-import ./steps { bars, enter, open_text, open_two_books, waits }
+import ./steps { enter, open_two_books, waits }
 
 with test_tabs
-
-test "a list that an earlier version saved is read as it was" {
-  stored = `{"title":"Emma","readers":[{"id":7,"name":"Pia"},{"id":2,"name":"Quinn"}],`
-    + `"holdings":[{"id":7,"format":"print","due":"2027-03-05"},`
-    + `{"id":2,"format":{"electronic":3}}],`
-    + `"terms":{"loan_days":21,"lateness":3,"spread":4,"pickup_days":2},`
-    + `"offers":{"currency":"usd","print_price":28.00,"delivery_days":10,"license_price":55.00,`
-    + `"license_loans":26,"shortest_loan":7},"target":{"within":42}}`
-  tab = open_text(stored)
-  expect bars(tab) == ["1 Pia", "2 Quinn"]
-  expect tab.texts(css(".answer h2")) == ["Quinn can expect a turn in 7 days."]
-}
 
 test "a plan for one book isn't carried over to the next" {
   tab = open_tab("/")

@@ -3,6 +3,8 @@ import json { Json }
 import time { Date }
 import extra/sortable/moves { Move }
 
+part lone_list
+
 // This limit keeps the page quick to draw.
 pub const max_readers = 500
 
@@ -50,7 +52,7 @@ pub type TargetDays = Int where 0 <= it <= 9999
 // A library's policy is a number of days, but an essay's deadline is a date, which draws nearer.
 pub type Target is Json = within(TargetDays) | by_date(Date)
 
-// Only this file can change the queue or the copies, so its claims cover every way to do so.
+// Only this module can change the queue or the copies, so its claims cover every way to do so.
 pub type Waitlist {
   pub title: Text = "",
   pub readonly readers: List<Reader> = [],
@@ -337,47 +339,4 @@ pub fn Waitlist.lend(edit self, id: Int, today: Date) -> ignorable Bool {
   @holdings[at].due = due
   if @holdings[at].format is :electronic(left) { @holdings[at].format = :electronic(left - 1) }
   true
-}
-
-// What the page saved while it kept just one book, whose offers also had the currency.
-pub type LoneList {
-  title: Text = "",
-  readers: List<Reader> = [],
-  holdings: List<Holding> = [],
-  terms: Terms = Terms {},
-  pub readonly offers: LoneOffers = LoneOffers {},
-  target: Target = :within(42),
-  retired_id: Int = 0,
-} where @readers.size <= max_readers
-  claim every later in 0..@readers.size {
-    every earlier in 0..later { @readers[earlier].id != @readers[later].id }
-  }
-  // allow(slow-guard): Copies are entered one at a time, so there are never many.
-  claim every later in 0..@holdings.size {
-    every earlier in 0..later { @holdings[earlier].id != @holdings[later].id }
-  }
-
-pub LoneList is Json
-
-pub data LoneOffers is Json {
-  currency: Currency = :usd,
-  print_price: Cost = 28,
-  delivery_days: Days = 10,
-  license_price: Cost = 55,
-  license_loans: LicenseLoans = 26,
-  shortest_loan: LoanDays = 7,
-}
-
-pub fn LoneList.list(self) -> Waitlist {
-  LoneOffers { print_price, delivery_days, license_price, license_loans, shortest_loan, .. } =
-    @offers
-  Waitlist {
-    title: @title,
-    readers: @readers,
-    holdings: @holdings,
-    terms: @terms,
-    offers: Offers { print_price, delivery_days, license_price, license_loans, shortest_loan },
-    target: @target,
-    retired_id: @retired_id,
-  }
 }
