@@ -79,9 +79,7 @@ pub fn Library.remove_book(edit self, id: Int, successor: Waitlist = Waitlist())
 }
 
 fn Library.new_book(self, like: Waitlist, contents: Waitlist) -> Book {
-  var list = copy like
-  list.switch_to(contents)
-  Book { id: @last_id + 1, list }
+  Book { id: @last_id + 1, list: Waitlist.for_new_book(like, contents) }
 }
 
 spec fn is_made_from(list: Waitlist, like: Waitlist, contents: Waitlist) -> Bool {

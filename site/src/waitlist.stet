@@ -97,24 +97,32 @@ pub fn Waitlist.new(
   }
 }
 
-// The terms, the prices and the target are the library's, and carry over from one book to the next.
-pub fn Waitlist.switch_to(edit self, book: Waitlist) {
-  claim self == Waitlist { ..old self, title: book.title, readers: @readers, holdings: @holdings }
-
-  // The readers and the copies are the book's, under ids that nobody has had.
-  claim @readers.size == book.readers.size and @holdings.size == book.holdings.size
-  claim every place, reader in @readers {
-    reader.name == book.readers[place].name and reader.id > @retired_id
+// A new book's list. It takes its title, readers and copies from `contents`. The terms, the prices
+// and the target are the library's, so it takes those from `like`.
+pub fn Waitlist.for_new_book(like: Waitlist, contents: Waitlist) -> Waitlist {
+  claim result == Waitlist {
+    ..like,
+    title: contents.title,
+    readers: result.readers,
+    holdings: result.holdings,
   }
 
-  claim every at, holding in @holdings {
-    holding == Holding { ..book.holdings[at], id: holding.id } and holding.id > @retired_id
+  // The readers and the copies come under ids that nobody has had.
+  claim result.readers.size == contents.readers.size
+    and result.holdings.size == contents.holdings.size
+  claim every place, reader in result.readers {
+    reader.name == contents.readers[place].name and reader.id > result.retired_id
   }
 
-  (readers, holdings, first_id) = (book.readers, book.holdings, @highest_id() + 1)
-  self = Waitlist {
-    ..self,
-    title: book.title,
+  claim every at, holding in result.holdings {
+    holding == Holding { ..contents.holdings[at], id: holding.id }
+      and holding.id > result.retired_id
+  }
+
+  (readers, holdings, first_id) = (contents.readers, contents.holdings, like.highest_id() + 1)
+  Waitlist {
+    ..like,
+    title: contents.title,
     readers: List.filled_by(readers.size, at => Reader { ..readers[at], id: first_id + at }),
     holdings: List.filled_by(holdings.size, at => Holding { ..holdings[at], id: first_id + at }),
   }
