@@ -2,7 +2,8 @@
 // what-if.
 import fields
 import extra/data_table { Query }
-import ./budget_bar { BudgetBar, CopyOrder }
+import ./budget_bar { BudgetBar }
+import ./copy_order { CopyOrder }
 import ./desk
 import ./forecast { Plan }
 import ./purse

@@ -1,7 +1,7 @@
 // The card that answers the question, for any place in the queue.
 import icons { Icon }
-import widgets/toasts
 import ./chart { copy_names }
+import ./copying { copy_to_send }
 import ./desk
 import ./forecast { Outlook, Plan }
 import ./note { note_for }
@@ -47,11 +47,7 @@ pub view Answer() {
 action copy_note() {
   skip if running
 
-  if await Clipboard.write(note_for(desk.now, desk.place)) {
-    toasts.show("The note is copied, ready to paste into a message.", kind: :success)
-  } else {
-    toasts.show("This browser wouldn't copy the note.", kind: :error)
-  }
+  await copy_to_send("note", note_for(desk.now, desk.place))
 }
 
 view PlacePicker() {

@@ -1,8 +1,5 @@
 // The budget, and the totals of what it would buy.
-import icons { Icon }
-import widgets/toasts
 import ./desk
-import ./note { order_text }
 import ./order { Order }
 import ./purse
 import ./words
@@ -35,10 +32,6 @@ pub view BudgetBar() {
   </div>
 }
 
-pub view CopyOrder() {
-  <button on.click={copy_order()}><Icon name={icons.clipboard_copy}/>"Copy the order"</button>
-}
-
 view Totals(order: Order) {
   <dl>
     <div><dt>"Total cost"</dt><dd>{words.money(order.cost, desk.currency)}</dd></div>
@@ -48,16 +41,4 @@ view Totals(order: Order) {
     <div><dt>"Miss before"</dt><dd>{order.missing_before.with_commas()}</dd></div>
     <div><dt>"Miss after"</dt><dd>{order.missing_after.with_commas()}</dd></div>
   </dl>
-}
-
-action copy_order() {
-  skip if running
-
-  await until purse.recommended is not none
-  order = purse.recommended else panic("that was just waited for")
-  if await Clipboard.write(order_text(desk.books, order, desk.currency)) {
-    toasts.show("The order is copied, ready to paste into a message.", kind: :success)
-  } else {
-    toasts.show("This browser wouldn't copy the order.", kind: :error)
-  }
 }

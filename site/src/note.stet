@@ -1,8 +1,5 @@
-// Text for a librarian to copy and send. None of it names a reader.
+// A note for a librarian to send to a reader. It names nobody.
 import ./forecast { Plan, Situation }
-import ./library { Book }
-import ./order { Order }
-import ./waitlist { Currency }
 import ./words
 
 pub fn note_for(now: Situation, place: Size) -> Text {
@@ -23,15 +20,4 @@ fn prospects(now: Situation, place: Size) -> Text {
   if early == late { return expected }
   range = "from {words.date(now.today, early)} to {words.date(now.today, late)}"
   "{expected} Depending on when others return it, that could be any time {range}."
-}
-
-pub fn order_text(books: [Book], order: Order, currency: Currency) -> Text {
-  var text = ""
-  for at, line in order.lines {
-    if line.plan == Plan {} { continue }
-    price = words.money(line.cost, currency)
-    text.add("{words.title_at(books, at)}: {words.purchases(line.plan)}, {price}\n")
-  }
-
-  "{text}Total: {words.money(order.cost, currency)}"
 }
