@@ -1,6 +1,5 @@
 // The card that answers the question, for any place in the queue.
 import icons { Icon }
-import ./chart { copy_names }
 import ./copying { copy_to_send }
 import ./desk
 import ./forecast { Outlook, Plan }
@@ -35,7 +34,7 @@ pub view Answer() {
       </button>
     </div>
     if desk.now.long_overdue() is some(overdue) {
-      name = copy_names(desk.now.formats(Plan {}))[overdue.at]
+      name = words.owned_copy_names(desk.list)[overdue.at]
       <p class="alert warning" role="status">
         "These dates count on {name}, which is {words.days(overdue.days)} overdue. "
         "Remove it if it's lost."

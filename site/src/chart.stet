@@ -4,6 +4,7 @@ import ./forecast { Outlook, Plan, Situation, days_until, pickup_days, slip }
 import ./schedule { Loan }
 import ./timetable { days_late, each_copy_is_as_entered, first_free_day, format_in, lane_count }
 import ./waitlist { Format }
+import ./words { copy_names }
 
 // Each copy has a lane.
 pub data Lane {
@@ -37,27 +38,6 @@ const bar_pixels = 52
 const tick_pixels = 64
 const narrowest = 480
 const widest = 30_000
-
-// Copies are numbered within their format, as in "Print 2" and "License 1".
-pub fn copy_names(formats: [Format]) -> List<Text> {
-  claim result.size == formats.size
-  claim every at, format in formats {
-    result[at]
-      == if format is :print {
-        "Print {formats[..at].count(other => other is :print) + 1}"
-      } else {
-        "License {formats[..at].count(other => other is not :print) + 1}"
-      }
-  }
-
-  var printed = 0, licensed = 0, names = List<Text>()
-  for format in formats {
-    if format is :print { printed += 1 } else { licensed += 1 }
-    names.push(if format is :print { "Print {printed}" } else { "License {licensed}" })
-  }
-
-  names
-}
 
 // Draws the loans of the first `readers` places.
 pub fn lay_out(now: Situation, plan: Plan, readers: Size) -> Chart {

@@ -1,7 +1,6 @@
 // Edits the copies that the library owns, and when each is due back.
 import icons { Icon }
 import widgets/toasts
-import ./chart { copy_names }
 import ./date_field { DateField }
 import ./desk
 import ./forecast { days_until }
@@ -10,7 +9,7 @@ import ./wall_clock
 import ./words
 
 pub view CopiesEditor() {
-  live names = names_of_copies(desk.list)
+  live names = words.owned_copy_names(desk.list)
 
   <div class="stack">
     if desk.list.holdings.is_empty() {
@@ -41,10 +40,6 @@ pub view CopiesEditor() {
       "A license is an electronic copy, and its loans left don't include the one it's on now."
     </small>
   </div>
-}
-
-fn names_of_copies(list: Waitlist) -> List<Text> {
-  copy_names(list.holdings.map(holding => holding.format))
 }
 
 view CopyRow(holding: Holding, name: Str) {
@@ -128,7 +123,7 @@ view Circulation(holding: Holding, name: Str) {
 fn describe_loan(list: Waitlist, id: Int) -> Text {
   at = list.holdings.find_where(holding => holding.id == id) else panic("that copy was lent")
   due = words.date(wall_clock.today, list.terms.loan_days)
-  "{names_of_copies(list)[at]} is lent to {words.name_at(list.readers, 0)}, due {due}."
+  "{words.owned_copy_names(list)[at]} is lent to {words.name_at(list.readers, 0)}, due {due}."
 }
 
 fn state_of(holding: Holding) -> Text {

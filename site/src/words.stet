@@ -1,10 +1,10 @@
-// How the page puts places, waits and dates into words.
+// How the page names things, and puts places, waits and dates into words.
 import locale
 import messages { DateStyle }
 import time { Date }
 import ./forecast { Plan }
 import ./library { Book }
-import ./waitlist { Currency, Price, Reader }
+import ./waitlist { Currency, Format, Price, Reader, Waitlist }
 
 // Place 0 is "1st".
 pub fn ordinal(place: Size) -> Text {
@@ -31,6 +31,32 @@ pub fn title_at(books: [Book], at: Size) -> Text {
   title = books[at].list.title
   if title.is_blank() { return "Untitled (book {at + 1})" }
   if books.count(book => book.list.title == title) > 1 { "{title} (book {at + 1})" } else { title }
+}
+
+// Copies are numbered within their format, as in "Print 2" and "License 1".
+pub fn copy_names(formats: [Format]) -> List<Text> {
+  claim result.size == formats.size
+  claim every at, format in formats {
+    result[at]
+      == if format is :print {
+        "Print {formats[..at].count(other => other is :print) + 1}"
+      } else {
+        "License {formats[..at].count(other => other is not :print) + 1}"
+      }
+  }
+
+  var printed = 0, licensed = 0, names = List<Text>()
+  for format in formats {
+    if format is :print { printed += 1 } else { licensed += 1 }
+    names.push(if format is :print { "Print {printed}" } else { "License {licensed}" })
+  }
+
+  names
+}
+
+// The names of the copies that the library owns. Any that a plan would buy come after these.
+pub fn owned_copy_names(list: Waitlist) -> List<Text> {
+  copy_names(list.holdings.map(holding => holding.format))
 }
 
 pub fn days(count: Int) -> Text { count.with_noun("day", "days") }
