@@ -2,13 +2,13 @@
 import icons { Icon }
 import ./copying { copy_to_send }
 import ./desk
-import ./forecast { Outlook, Plan }
+import ./forecast { Outlook }
 import ./note { note_for }
 import ./wall_clock
 import ./words
 
 pub view Answer() {
-  live wait = desk.now.seen_as(:typical).wait(Plan {}, desk.place)
+  live typical_wait = desk.now.wait_on(:typical, desk.place)
 
   <section id="answer" class="answer" aria-label="Estimate">
     <div class="verdict">
@@ -16,7 +16,7 @@ pub view Answer() {
         "{words.ordinal(desk.place)} in line"
         if not desk.list.title.is_blank() { " for " <cite>{desk.list.title}</cite> }
       </p>
-      if @wait is some(days) {
+      if @typical_wait is some(days) {
         <h2>"{desk.name} can expect a turn " <em>{words.in_days(days)}</em>"."</h2>
       } else if desk.list.holdings.is_empty() {
         <h2>"There's no copy to wait for yet."</h2>
@@ -72,7 +72,7 @@ view PlacePicker() {
 view Stamp(outlook: Outlook) {
   <div class="stamp {outlook.name}">
     <dt>{outlook.label}</dt>
-    if desk.now.seen_as(outlook).wait(Plan {}, desk.place) is some(days) {
+    if desk.now.wait_on(outlook, desk.place) is some(days) {
       <dd class="date">{words.date(wall_clock.today, days)}</dd>
       <dd class="wait">{words.in_days(days)}</dd>
     } else {

@@ -64,7 +64,8 @@ view TargetFields() {
 
 fn standing() -> Text {
   if desk.goal.days < 0 { return "That date has passed. Choose today or a later one." }
-  wait = desk.wait else return "{desk.name} has no turn coming without another copy."
+  wait =
+    desk.wait_on_chart_outlook else return "{desk.name} has no turn coming without another copy."
   outlook = "on the {desk.outlook.name} outlook"
   if wait > desk.goal.days {
     miss = "{desk.name} misses the target by {words.days(wait - desk.goal.days)} {outlook}."

@@ -51,7 +51,7 @@ pub live goal = goal_for(@now, @place)
 pub live name = words.name_at(@list.readers, @place)
 
 // The chosen reader's wait as things stand, with no plan.
-pub live wait = @now.wait(Plan {}, @place)
+pub live wait_on_chart_outlook = @now.wait(Plan {}, @place)
 
 pub fn open_book(id: Int) {
   @open_id = id

@@ -139,6 +139,11 @@ pub fn Situation.wait(self, plan: Plan, place: Size) -> Int? {
   @loans(plan).get(place)?.from
 }
 
+// That wait on this outlook, whichever one the situation has.
+pub fn Situation.wait_on(self, outlook: Outlook, place: Size, plan: Plan = Plan {}) -> Int? {
+  @seen_as(outlook).wait(plan, place)
+}
+
 pub fn Situation.seen_as(self, outlook: Outlook) -> Situation {
   // These are the situations that `outlooks_are_in_order` compares, in promises.stet.
   claim result.list == @list and result.today == @today and result.outlook == outlook

@@ -1,5 +1,5 @@
 // A note for a librarian to send to a reader. It names nobody.
-import ./forecast { Plan, Situation }
+import ./forecast { Situation }
 import ./words
 
 pub fn note_for(now: Situation, place: Size) -> Text {
@@ -12,9 +12,9 @@ pub fn note_for(now: Situation, place: Size) -> Text {
 
 fn prospects(now: Situation, place: Size) -> Text {
   no_date = "We can't give you a date until the library has another copy."
-  early = now.seen_as(:early).wait(Plan {}, place) else return no_date
-  typical = now.seen_as(:typical).wait(Plan {}, place) else return no_date
-  late = now.seen_as(:late).wait(Plan {}, place) else return no_date
+  early = now.wait_on(:early, place) else return no_date
+  typical = now.wait_on(:typical, place) else return no_date
+  late = now.wait_on(:late, place) else return no_date
 
   expected = "We expect a copy to be ready around {words.date(now.today, typical)}."
   if early == late { return expected }

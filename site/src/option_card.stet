@@ -46,9 +46,7 @@ view Verdict(option: Option, is_cheaper: Bool) {
         }
         if is_cheaper { <span class="badge success">"Cheaper to buy"</span> }
       </p>
-      <p class="outcome">
-        {words.outcome(wall_clock.today, desk.wait, desk.now.wait(plan, desk.place))}
-      </p>
+      <p class="outcome">{outcome(plan)}</p>
       <button
         class="small"
         aria-label="Show on the chart: {amount(option.lever, steps)}"
@@ -62,6 +60,10 @@ view Verdict(option: Option, is_cheaper: Bool) {
       <p class="outcome">{shortfall(option)}</p>
     }
   }
+}
+
+fn outcome(plan: Plan) -> Text {
+  words.outcome(wall_clock.today, desk.wait_on_chart_outlook, desk.now.wait(plan, desk.place))
 }
 
 fn show_on_chart(plan: Plan) {

@@ -107,8 +107,8 @@ fn tick_label(tick: Tick) -> Text {
 
 // Shades the days from the chosen reader's early date to their late one.
 view Range() {
-  early = desk.now.seen_as(:early).wait(desk.plan, desk.place) else return
-  late = desk.now.seen_as(:late).wait(desk.plan, desk.place) else return
+  early = desk.now.wait_on(:early, desk.place, plan: desk.plan) else return
+  late = desk.now.wait_on(:late, desk.place, plan: desk.plan) else return
 
   <div class="range" style.left="{across(early)}%" style.width="{across(late - early)}%"></div>
 }

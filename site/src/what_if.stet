@@ -32,15 +32,16 @@ pub view WhatIf() {
 }
 
 view Result() {
-  live wait = desk.now.wait(desk.plan, desk.place)
+  live wait_with_plan = desk.now.wait(desk.plan, desk.place)
+  live outcome = words.outcome(wall_clock.today, desk.wait_on_chart_outlook, @wait_with_plan)
   live price = cost(desk.list.offers, desk.plan)
 
   <span class="result">
-    "{desk.name}: {words.outcome(wall_clock.today, desk.wait, @wait)}"
+    "{desk.name}: {@outcome}"
     if @price > 0 { ", for {words.money(@price, desk.currency)}" }
     "."
   </span>
-  if desk.goal.is_met_by(@wait) {
+  if desk.goal.is_met_by(@wait_with_plan) {
     <span class="badge success">"Meets the target"</span>
   } else {
     <span class="badge warning">"Misses the target"</span>
