@@ -14,6 +14,9 @@ live slot = storage.slot(storage_keys.library, example.at_start, on.outside_chan
 pub live library = @slot.value
 pub live is_example = @slot.found is none
 
+// A later version's spare stays, and may be long. It's noted here so that it's only parsed once.
+var spare_with_books: Text? = none
+
 // Edits the newest library, which may be from another tab that this one hasn't heard from yet. It
 // returns that library as it was before the edit.
 pub fn save(make_change: pure fn(edit Library)) -> Library {
@@ -23,8 +26,7 @@ pub fn save(make_change: pure fn(edit Library)) -> Library {
     before
   })
 
-  // All of a list from before there were books has been carried over, so it needs no spare.
-  if Storage.get(:local, storage_keys.spare) is some(text) and not has_books(text) { wipe_spare() }
+  wipe_spare_of_lone_list()
 
   // The save may have come upon a text that this tab hadn't heard of.
   unread.look_again()
@@ -33,6 +35,13 @@ pub fn save(make_change: pure fn(edit Library)) -> Library {
 
 // The spare has readers' names in it, which shouldn't stay on the device once they're removed.
 pub fn wipe_spare() { _ = Storage.set(:local, storage_keys.spare, none) }
+
+// All of a list from before there were books has been carried over, so it needs no spare.
+fn wipe_spare_of_lone_list() {
+  spare = Storage.get(:local, storage_keys.spare) else return
+  if spare == @spare_with_books { return }
+  if has_books(spare) { @spare_with_books = spare } else { wipe_spare() }
+}
 
 fn has_books(text: Str) -> Bool {
   saved = json.parse(text) catch _ { return false }
